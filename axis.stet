@@ -1,0 +1,114 @@
+// The heading tree of one side of the table. The tree is kept as the list of its leaves, each with
+// the path that leads to it. Paths come only from records, so no branch is ever empty.
+
+import ./level { Level }
+
+// The ranks of some nested headings, from the outermost level inward.
+pub type Path = List<Int>
+
+// A row or a column. A total's path stops short of the level that it totals. `records` has the
+// positions of the records under the path, in order.
+pub data Line { path: Path, records: List<Int> }
+
+// `paths` has each record's path through all of the levels.
+pub type Axis { pub readonly levels: List<Level>, pub readonly paths: List<Path> }
+  claim every path in @paths { path.size == @levels.size }
+
+pub fn Axis.new(take levels: List<Level>, record_count: Size) -> Axis {
+  claim result.levels == old levels and result.paths.size == record_count
+  claim every record, path in result.paths {
+    every depth, rank in path { rank == result.levels[depth].ranks[record] }
+  }
+
+  paths = List.filled_by(record_count, record => levels.map(level => level.ranks[record]))
+  Axis { levels, paths }
+}
+
+// Whether the headings of `path` are the record's own.
+pub spec fn Axis.is_under(self, record: Int, path: [Int]) -> Bool {
+  0 <= record < @paths.size and path.is_prefix_of(@paths[record])
+}
+
+pub spec fn Axis.under(self, records: [Int], path: [Int]) -> [Int] {
+  records.filter(record => @is_under(record, path))
+}
+
+// Whether paths of this size are lines: those that reach the innermost level, and the totals.
+pub fn Axis.has_lines_of_size(self, size: Size) -> Bool {
+  size == @levels.size or (size < @levels.size and @levels[size].total is not :omitted)
+}
+
+// Sorts some records into the lines that they count toward. A line that has none is left out.
+pub fn Axis.group(self, records: [Int]) -> Map<Path, List<Int>> {
+  claim every _, group in result { not group.is_empty() }
+  claim every path: Path {
+    (result.get(path) else [])
+      == if @has_lines_of_size(path.size) { @under(records, path) } else { [] }
+  }
+
+  var groups = Map<Path, List<Int>>()
+  for at, record in records {
+    invariant every path: Path {
+      (groups.get(path) else [])
+        == if @has_lines_of_size(path.size) { @under(records[..at], path) } else { [] }
+    }
+
+    for size in 0..@levels.size + 1 {
+      invariant every path: Path {
+        (groups.get(path) else [])
+          == if @has_lines_of_size(path.size) {
+            @under(records[..at], path)
+              + if path.size < size and @is_under(record, path) { [record] } else { [] }
+          } else {
+            []
+          }
+      }
+
+      if @has_lines_of_size(size) {
+        groups.get_or_insert(@paths[record][..size], []).push(record)
+      }
+    }
+  }
+
+  groups
+}
+
+// Returns the lines in the order that they're shown.
+pub fn Axis.lines(self) -> List<Line> {
+  spec all = range_list(0, @paths.size)
+
+  // No line is empty, or has a record that isn't its own, or lacks one that is.
+  claim every line in result {
+    @has_lines_of_size(line.path.size)
+      and not line.records.is_empty()
+      and line.records == @under(all, line.path)
+  }
+
+  // No line is missing, and none is shown twice.
+  claim every path: Path {
+    if @has_lines_of_size(path.size) and @under(all, path).size > 0 {
+      any line in result { line.path == path }
+    }
+  }
+
+  claim result.all_distinct(line => line.path)
+
+  records = List.filled_by(@paths.size, record => record)
+  prove records == all
+  var lines = @group(records).map((path, records_under) => Line { path, records: records_under })
+  lines.sort_by(line => @sort_key(line.path))
+  lines
+}
+
+// A total is sorted as if it had a rank before or after all of its level's.
+fn Axis.sort_key(self, path: [Int]) -> Path {
+  level = @levels.get(path.size) else return path
+  path + [if level.total is :first(_) { -1 } else { level.labels.size }]
+}
+
+// Returns the text of a line's headings, from the outermost inward.
+pub fn Axis.labels(self, path: [Int]) -> List<Text> {
+  var labels = List.filled_by(path.size, level => @levels[level].labels[path[level]])
+  if @levels.get(path.size)?.total is some(:first(label) | :last(label)) { labels.push(label) }
+  labels
+}
