@@ -1,0 +1,28 @@
+// Draws a row of text for each level, in which a letter marks what one heading cell covers.
+fn picture(headings: Headings) -> List<Text> {
+  var seen = List<Block>()
+  List.filled_by(headings.depth, level => {
+    var row = ""
+    for line in 0..headings.paths.size {
+      block = headings.block_at(line, level)
+      seen.push_unique(block)
+      row.push('a' + u8(seen.find(block) else panic("it was just added")))
+    }
+
+    row
+  })
+}
+
+test "a heading spans its children, and a total spans the levels inside it" {
+  paths: List<Path> = [[0, 0, 0], [0, 0, 1], [0, 1, 0], [0], [1, 1, 0], []]
+  expect picture(Headings(paths, 3, 9)) == ["aaaabc", "ddefgc", "hijfkc"]
+}
+
+test "neighbors with the same key aren't merged if their parents differ" {
+  expect picture(Headings([[0, 5], [1, 5]], 2, 9)) == ["ab", "cd"]
+}
+
+test "a heading that's too long is cut, and only that one" {
+  paths: List<Path> = [[0, 0], [0, 1], [0, 2], [0, 3], [0, 4], [1, 0], [1, 1]]
+  expect picture(Headings(paths, 2, 2))[0] == "aabbcdd"
+}
