@@ -10,6 +10,10 @@ pub fn Span.at(position: Size) -> Span { Span { start: position, end: position +
 
 pub fn Span.size(self) -> Int { @end - @start }
 
+pub fn Span.shifted(self, offset: Size) -> Span {
+  Span { start: @start + offset, end: @end + offset }
+}
+
 pub spec fn Span.has(self, position: Int) -> Bool { @start <= position < @end }
 
 // What one heading cell covers. A key's heading has one level and all the lines under it. A total's

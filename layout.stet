@@ -1,0 +1,116 @@
+// Places the cells on the table's grid, and finds the headings of each.
+//
+//     titles        | column headings
+//     --------------+----------------
+//     row headings  | figures
+
+import ./headings { Headings, Span }
+
+// The HTML standard has browsers cut longer spans down to these, which would shift other cells.
+pub const max_colspan = 1000
+pub const max_rowspan = 65_534
+
+// The part of the grid that a cell covers.
+pub data Cell { rows: Span, columns: Span }
+
+pub spec fn Cell.covers(self, row: Int, column: Int) -> Bool {
+  @rows.has(row) and @columns.has(column)
+}
+
+pub type Layout { pub readonly down: Headings, pub readonly across: Headings }
+
+pub fn Layout.new(take down: Headings, take across: Headings) -> Layout { Layout { down, across } }
+
+// The number of rows of column headings.
+pub fn Layout.head_height(self) -> Size { @across.depth }
+
+// The number of columns of row headings.
+pub fn Layout.stub_width(self) -> Size { @down.depth }
+
+pub fn Layout.height(self) -> Size { @head_height() + @down.paths.size }
+
+pub fn Layout.width(self) -> Size { @stub_width() + @across.paths.size }
+
+// Returns the cells that begin in a row, from left to right, as HTML lists them.
+pub fn Layout.cells_in(self, row: Size) -> List<Cell> {
+  require row < @height()
+
+  claim every cell in result {
+    cell.rows.start == row
+      and cell.columns.start < @width()
+      and cell == @cell_at(row, cell.columns.start)
+  }
+
+  claim every column in 0..@width() {
+    cell = @cell_at(row, column)
+    if cell.rows.start == row and cell.columns.start == column { result.has(cell) }
+  }
+
+  claim every i in 0..result.size {
+    every j in 0..i { result[j].columns.start < result[i].columns.start }
+  }
+
+  var cells = List<Cell>()
+  for column in 0..@width() {
+    cell = @cell_at(row, column)
+    if cell.rows.start == row and cell.columns.start == column { cells.push(cell) }
+  }
+
+  cells
+}
+
+// Returns the cell that covers a place on the grid.
+pub fn Layout.cell_at(self, row: Size, column: Size) -> Cell {
+  require row < @height(), column < @width()
+  claim result.covers(row, column)
+    and result.rows.end <= @height()
+    and result.columns.end <= @width()
+
+  top = @head_height()
+  left = @stub_width()
+  if row < top and column < left {
+    Cell { rows: Span { start: 0, end: top }, columns: Span.at(column) }
+  } else if row < top {
+    block = @across.block_at(column - left, row)
+    Cell { rows: block.levels, columns: block.lines.shifted(left) }
+  } else if column < left {
+    block = @down.block_at(row - top, column)
+    Cell { rows: block.lines.shifted(top), columns: block.levels }
+  } else {
+    Cell { rows: Span.at(row), columns: Span.at(column) }
+  }
+}
+
+// Counting spans, every row covers the same columns, with no gaps and no overlaps.
+pub proof fn cells_tile_the_grid(layout: Layout, row: Size, column: Size) {
+  require row < layout.height(), column < layout.width()
+
+  spec owner = layout.cell_at(row, column)
+
+  // One of the listed cells covers this place.
+  claim owner.covers(row, column) and layout.cells_in(owner.rows.start).has(owner)
+
+  // No other does, and none reaches outside the grid.
+  claim every other_row in 0..layout.height() {
+    every cell in layout.cells_in(other_row) {
+      cell.rows.end <= layout.height()
+        and cell.columns.end <= layout.width()
+        and (cell == owner or not cell.covers(row, column))
+    }
+  }
+
+  cell_is_whole(layout, row, column, owner.rows.start, owner.columns.start)
+}
+
+// Every place that a cell covers leads back to that cell.
+proof fn cell_is_whole(
+  layout: Layout,
+  row: Size,
+  column: Size,
+  other_row: Size,
+  other_column: Size,
+) {
+  require row < layout.height(), column < layout.width()
+  require layout.cell_at(row, column).covers(other_row, other_column)
+  claim layout.cell_at(other_row, other_column) == layout.cell_at(row, column)
+}
