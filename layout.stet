@@ -81,6 +81,39 @@ pub fn Layout.cell_at(self, row: Size, column: Size) -> Cell {
   }
 }
 
+// Returns the headings that a cell belongs to: those to its left, and then those above it, each
+// from the outermost inward. A heading belongs only to the headings that it's nested in.
+pub fn Layout.headings_of(self, cell: Cell) -> List<Cell> {
+  require cell.rows.start < @height(), cell.columns.start < @width()
+  spec row_at = cell.rows.start
+  spec column_at = cell.columns.start
+
+  // A figure has every heading in its row and in its column, and no other.
+  claim if row_at >= @head_height() and column_at >= @stub_width() {
+    (every left in 0..@stub_width() { result.has(@cell_at(row_at, left)) })
+      and (every above in 0..@head_height() { result.has(@cell_at(above, column_at)) })
+      and every heading in result {
+        (heading.columns.start < @stub_width()
+            and heading == @cell_at(row_at, heading.columns.start))
+          or (heading.rows.start < @head_height()
+            and heading == @cell_at(heading.rows.start, column_at))
+      }
+  }
+
+  row = cell.rows.start
+  column = cell.columns.start
+  var found = List<Cell>()
+  if row >= @head_height() {
+    for left in 0..min(column, @stub_width()) { found.push_unique(@cell_at(row, left)) }
+  }
+
+  if column >= @stub_width() {
+    for above in 0..min(row, @head_height()) { found.push_unique(@cell_at(above, column)) }
+  }
+
+  found
+}
+
 // Counting spans, every row covers the same columns, with no gaps and no overlaps.
 pub proof fn cells_tile_the_grid(layout: Layout, row: Size, column: Size) {
   require row < layout.height(), column < layout.width()

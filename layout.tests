@@ -18,3 +18,20 @@ test sizes_in {
   4 => "1x1 1x1 1x1 1x1"
   5 => "1x2 1x1 1x1 1x1"
 }
+
+// Each heading is given as the row and the column where it begins.
+fn headings_at(row: Size, column: Size) -> Text {
+  layout = sample()
+  headings = layout.headings_of(layout.cell_at(row, column))
+  headings.map(heading => "{heading.rows.start},{heading.columns.start}").join(" ")
+}
+
+test headings_at {
+  3, 3 => "2,0 3,1 0,2 1,3"  // a figure
+  4, 2 => "2,0 4,1 0,2 1,2"  // a subtotal
+  5, 4 => "5,0 0,4"          // the grand total
+  3, 1 => "2,0"              // a city
+  1, 3 => "0,2"              // a quarter
+  5, 1 => ""                 // the heading of the grand total
+  0, 1 => ""                 // a title
+}
