@@ -4,11 +4,16 @@
 //     sheet.add_rows("Region", sale => sale.region, total: :last("All regions"))
 //     sheet.add_columns(sale => sale.year)
 //     figures = sheet.tabulate(sale => sale.amount, amounts => amounts.sum())
+//     page = figures.html("sales", sum => sum.with_commas())
 
 pub module
 
+import markup
 import ./axis { Axis, Line }
+import ./headings { Headings }
+import ./layout { Layout, max_colspan, max_rowspan }
 import ./level { Level }
+import ./render
 
 pub type Order = level.Order
 pub type Total = level.Total
@@ -42,6 +47,8 @@ pub fn Crosstab.add_rows<R, K: Ordered + Key + Shown + Copy, E>(
   take total: Total = :omitted,
   order: Order = :ascending,
 ) fails E {
+  require @row_levels.size < max_colspan  // A total's heading may have to span every level.
+
   @row_levels.push(Level(@records.map(key), order, total))
   @row_titles.push(title)
 }
@@ -53,6 +60,8 @@ pub fn Crosstab.add_columns<R, K: Ordered + Key + Shown + Copy, E>(
   take total: Total = :omitted,
   order: Order = :ascending,
 ) fails E {
+  require @column_levels.size < max_rowspan
+
   @column_levels.push(Level(@records.map(key), order, total))
 }
 
@@ -83,6 +92,16 @@ pub fn Crosstab.tabulate<R, V: Copy, F: Owned, E>(
     rows: rows.map(row => down.labels(row.path)),
     columns: columns.map(column => across.labels(column.path)),
     figures,
+    titles: if @row_titles.is_empty() { [""] } else { @row_titles },
+    layout: Layout(
+      Headings(rows.map(row => row.path), down.levels.size, max_rowspan),
+      // With no columns, a second row of headings would have no cells, which HTML doesn't allow.
+      Headings(
+        columns.map(column => column.path),
+        if columns.is_empty() { 1 } else { across.levels.size },
+        max_colspan,
+      ),
+    ),
   }
 }
 
@@ -99,4 +118,20 @@ pub type Table<F: Owned> {
   pub readonly rows: List<List<Text>>,
   pub readonly columns: List<List<Text>>,
   pub readonly figures: List<List<F?>>,
+  titles: List<Text>,
+  layout: Layout,
+}
+
+// Returns a <table> element. `format` gives the text of each figure, and isn't called for a cell
+// that has no records. The headings' ids begin with `id_prefix`, so give each table on a page its
+// own.
+pub fn Table.html<F: Owned, E>(
+  self,
+  id_prefix: Str,
+  format: fn(F) -> Text fails E,
+  caption: Str = "",
+) -> Html fails E {
+  figures = @figures.map(row => row.map(figure => figure.map(format)))
+  contents = render.Contents { caption, titles: @titles, rows: @rows, columns: @columns, figures }
+  render.html(@layout, contents, id_prefix)
 }

@@ -68,3 +68,62 @@ test "a failure in the caller's function is passed on, and adds no level" {
     amounts => if amounts.size < 2 { 0 } else { fail Refused {} },
   ) fails Refused {}
 }
+
+fn markup_of(sheet: Crosstab<Sale>) -> Text { sums_of(sheet).html("t", sum => "{sum}").into_text() }
+
+test "headings span their children, and each cell names its headings" {
+  var sheet = Crosstab(sales[1..])
+  sheet.add_rows("Region", sale => sale.region)
+  sheet.add_rows("City", sale => sale.city, total: :last("All"))
+  sheet.add_columns(sale => sale.year)
+  expect markup_of(sheet).lines() == [
+    `<table class="crosstab">`,
+    `<thead>`,
+    `<tr><th id="t-r0c0" scope="col">Region</th><th id="t-r0c1" scope="col">City</th>`
+      + `<th id="t-r0c2" scope="col">2025</th><th id="t-r0c3" scope="col">2026</th></tr>`,
+    `</thead>`,
+    `<tbody>`,
+    `<tr><th id="t-r1c0" scope="row" headers="t-r0c0" rowspan="3">North</th>`
+      + `<th id="t-r1c1" scope="row" headers="t-r1c0 t-r0c1">Bergen</th>`
+      + `<td headers="t-r1c0 t-r1c1 t-r0c2">60</td><td headers="t-r1c0 t-r1c1 t-r0c3"></td></tr>`,
+    `<tr><th id="t-r2c1" scope="row" headers="t-r1c0 t-r0c1">Oslo</th>`
+      + `<td headers="t-r1c0 t-r2c1 t-r0c2">30</td><td headers="t-r1c0 t-r2c1 t-r0c3">0</td></tr>`,
+    `<tr><th id="t-r3c1" scope="row" headers="t-r1c0 t-r0c1" class="total">All</th>`
+      + `<td headers="t-r1c0 t-r3c1 t-r0c2" class="total">90</td>`
+      + `<td headers="t-r1c0 t-r3c1 t-r0c3" class="total">0</td></tr>`,
+    `</tbody>`,
+    `</table>`,
+  ]
+}
+
+test "a table of no records has only its titles" {
+  var sheet = by_place_and_year([])
+  sheet.add_columns(sale => sale.quarter, total: :last("All"))
+  expect markup_of(sheet).lines()[1..6] == [
+    `<thead>`,
+    `<tr><th id="t-r0c0" scope="col">Region</th><th id="t-r0c1" scope="col">City</th></tr>`,
+    `</thead>`,
+    `<tbody>`,
+    `</tbody>`,
+  ]
+}
+
+test "a blank corner isn't a heading" {
+  // An Html keeps the space before an attribute that's left out, if the tag has no other.
+  expect markup_of(Crosstab(sales)).contains(`<tr><td ></td><th id="t-r0c1" scope="col">Total</th>`)
+  expect markup_of(Crosstab(sales)).contains(`<tr><th id="t-r1c0" scope="row">Total</th>`)
+}
+
+test "no text that's passed in becomes markup" {
+  attack = `"><script>`
+  var sheet = Crosstab(sales)
+  sheet.add_rows(attack, _ => attack, total: :first(attack))
+  sheet.add_columns(_ => attack, total: :last(attack))
+  text = sums_of(sheet).html(attack, _ => attack, caption: attack).into_text()
+  expect not text.contains("<script") and text.count("&lt;script") == 10
+}
+
+test "an id prefix can have spaces" {
+  text = sums_of(Crosstab(sales)).html("New York", sum => "{sum}").into_text()
+  expect text.contains(`<td headers="New%20York-r1c0 New%20York-r0c1">160</td>`)
+}

@@ -38,6 +38,8 @@ pub fn Headings.new(take paths: List<Path>, depth: Size, max_span: Size) -> Head
   Headings { depth, paths, runs }
 }
 
+pub fn Headings.is_total(self, line: Size) -> Bool { @paths[line].size < @depth }
+
 // Returns the heading cell that covers a line at a level.
 pub fn Headings.block_at(self, line: Size, level: Size) -> Block {
   require line < @paths.size, level < @depth

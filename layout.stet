@@ -17,6 +17,13 @@ pub spec fn Cell.covers(self, row: Int, column: Int) -> Bool {
   @rows.has(row) and @columns.has(column)
 }
 
+// What a cell is for. A heading has its first line and its level, and a figure has its two lines.
+pub type Role =
+  | title(Size)
+  | row_heading(Size, Size)
+  | column_heading(Size, Size)
+  | figure(Size, Size)
+
 pub type Layout { pub readonly down: Headings, pub readonly across: Headings }
 
 pub fn Layout.new(take down: Headings, take across: Headings) -> Layout { Layout { down, across } }
@@ -78,6 +85,27 @@ pub fn Layout.cell_at(self, row: Size, column: Size) -> Cell {
     Cell { rows: block.lines.shifted(top), columns: block.levels }
   } else {
     Cell { rows: Span.at(row), columns: Span.at(column) }
+  }
+}
+
+pub fn Layout.role_of(self, cell: Cell) -> Role {
+  row = cell.rows.start
+  column = cell.columns.start
+  match (Size.of(row - @head_height()), Size.of(column - @stub_width())) {
+    (none, none) => :title(column)
+    (some(line), none) => :row_heading(line, column)
+    (none, some(line)) => :column_heading(line, row)
+    (some(row_line), some(column_line)) => :figure(row_line, column_line)
+  }
+}
+
+// Whether a cell is a total's heading, or one of its figures.
+pub fn Layout.is_total(self, cell: Cell) -> Bool {
+  match @role_of(cell) {
+    :title(_) => false
+    :row_heading(line, level) => level == @down.paths[line].size
+    :column_heading(line, level) => level == @across.paths[line].size
+    :figure(row, column) => @down.is_total(row) or @across.is_total(column)
   }
 }
 

@@ -1,0 +1,82 @@
+// Writes a layout as HTML. All text goes through Html literals, which escape it.
+
+import markup
+import ./layout { Cell, Layout }
+
+// What's written in the table. `rows` and `columns` have the labels of each one's headings.
+pub data Contents {
+  caption: Str,
+  titles: [Text],
+  rows: [List<Text>],
+  columns: [List<Text>],
+  figures: [List<Text?>],
+}
+
+type Writer { layout: read Layout, contents: Contents, id_prefix: Text }
+
+pub fn html(layout: Layout, contents: Contents, id_prefix: Str) -> Html {
+  // Spaces separate the ids in a `headers` attribute, so an id can't have one.
+  writer = Writer { layout, contents, id_prefix: id_prefix.percent_encode() }
+  caption: Html = if contents.caption.is_empty() {
+    ""
+  } else {
+    "<caption>{contents.caption}</caption>\n"
+  }
+
+  head = writer.rows(0, layout.head_height())
+  body = writer.rows(layout.head_height(), layout.height())
+  "<table class=\"crosstab\">\n{caption}<thead>\n{head}</thead>\n<tbody>\n{body}</tbody>\n</table>"
+}
+
+fn Writer.rows(self, start: Size, end: Size) -> List<Html> {
+  var rows = List<Html>()
+  for row in start..end {
+    cells = @layout.cells_in(row).map(cell => @cell(cell))
+    rows.push("<tr>{cells}</tr>\n")
+  }
+
+  rows
+}
+
+fn Writer.cell(self, cell: Cell) -> Html {
+  match @layout.role_of(cell) {
+    :title(level) => @title(cell, @contents.titles[level])
+    :row_heading(line, level) => @heading(cell, "row", @contents.rows[line][level])
+    :column_heading(line, level) => @heading(cell, "col", @contents.columns[line][level])
+    :figure(row, column) => {
+      text = @contents.figures[row][column] else ""
+      "<td headers=\"{@headers(cell)}\" class=\"{@class(cell)}\">{text}</td>"
+    }
+  }
+}
+
+// A blank title isn't a heading, so a screen reader shouldn't announce it as one.
+fn Writer.title(self, cell: Cell, title: Str) -> Html {
+  if title.is_blank() { return "<td rowspan=\"{span(cell.rows.size())}\"></td>" }
+  @heading(cell, "col", title)
+}
+
+fn Writer.heading(self, cell: Cell, scope: Str, label: Str) -> Html {
+  "<th id=\"{@id(cell)}\" scope=\"{scope}\" headers=\"{@headers(cell)}\" rowspan=\"{span(cell.rows.size())}\" colspan=\"{span(cell.columns.size())}\" class=\"{@class(cell)}\">{label}</th>"
+}
+
+// The attributes below are left out where they're none.
+
+fn Writer.headers(self, cell: Cell) -> Text? {
+  var headings = @layout.headings_of(cell)
+  if @layout.role_of(cell) is :row_heading(_, level) and not @contents.titles[level].is_blank() {
+    headings.push(@layout.cell_at(0, level))
+  }
+
+  if headings.is_empty() { none } else { headings.map(heading => @id(heading)).join(" ") }
+}
+
+fn Writer.class(self, cell: Cell) -> Str? {
+  if @layout.is_total(cell) { "total" } else { none }
+}
+
+fn span(size: Int) -> Int? {
+  if size > 1 { size } else { none }
+}
+
+fn Writer.id(self, cell: Cell) -> Text { "{@id_prefix}-r{cell.rows.start}c{cell.columns.start}" }
