@@ -1,0 +1,80 @@
+// Reads a table's markup back, and places its cells as the HTML standard says a browser does. It
+// fails the test if cells overlap, leave a gap or reach out of their row group.
+
+import html
+
+pub data Cell {
+  is_heading: Bool,
+  is_total: Bool,
+  id: Text?,
+  headers: List<Text>,
+  text: Text,
+  row: Int,
+  column: Int,
+  height: Int,
+  width: Int,
+}
+
+// `places[row][column]` is the position in `cells` of the one that covers that place.
+pub data Grid { cells: List<Cell>, places: List<List<Int>>, head_height: Int }
+
+pub fn Grid.at(self, row: Int, column: Int) -> read Cell { @cells[@places[row][column]] }
+
+pub fn Grid.width(self) -> Int { @places[0].size }
+
+pub fn read_table(source: Str) -> Grid {
+  var cells = List<Cell>(), covered = Map<(Int, Int), Int>()
+  var row = 0, column = 0, head_height = 0, is_in_cell = false
+  for token in html.tokens(source) {
+    match token {
+      :start(tag) if tag.name == "th" or tag.name == "td" => {
+        while covered.has((row, column)) { column += 1 }
+        cell = cell_of(tag, row, column)
+        for y in row..row + cell.height {
+          for x in column..column + cell.width {
+            expect not covered.has((y, x))
+            covered[(y, x)] = cells.size
+          }
+        }
+
+        cells.push(cell)
+        is_in_cell = true
+      }
+      :text(text) if is_in_cell => cells[cells.size - 1].text.add(text)
+      :end("th" | "td") => is_in_cell = false
+      :end("tr") => {
+        expect cells.last()?.row == row  // HTML wants a cell to begin in every row.
+        row += 1
+        column = 0
+      }
+      :end(name) if name == "thead" or name == "tbody" => {
+        expect cells.all(cell => cell.row + cell.height <= row)
+        if name == "thead" { head_height = row }
+      }
+      else => expect not is_in_cell
+    }
+  }
+
+  width = cells.map(cell => cell.column + cell.width).max() else 0
+  expect covered.size == row * width
+  places = List.filled_by(row, y => List.filled_by(width, x => covered[(y, x)]))
+  Grid { cells, places, head_height }
+}
+
+fn cell_of(tag: html.Tag, row: Int, column: Int) -> Cell {
+  Cell {
+    is_heading: tag.name == "th",
+    is_total: tag.get("class") == "total",
+    id: tag.get("id"),
+    headers: (tag.get("headers") else "").words().map(id => Text(id)),
+    text: "",
+    row,
+    column,
+    height: min(span_of(tag, "rowspan"), 65_534),
+    width: min(span_of(tag, "colspan"), 1000),
+  }
+}
+
+fn span_of(tag: html.Tag, name: Str) -> Int {
+  (tag.get(name) else "1").to_int() else panic("a span is a number")
+}
