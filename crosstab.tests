@@ -127,3 +127,21 @@ test "an id prefix can have spaces" {
   text = sums_of(Crosstab(sales)).html("New York", sum => "{sum}").into_text()
   expect text.contains(`<td headers="New%20York-r1c0 New%20York-r0c1">160</td>`)
 }
+
+test "combine and format are called once for each cell that has records, and for no other" {
+  var sizes = List<Int>(), formatted = 0
+  counts = by_place_and_year(sales).tabulate(
+    _ => 1,
+    ones => {
+      sizes.push(ones.size)
+      ones.size
+    },
+  )
+
+  _ = counts.html("t", count => {
+    formatted += 1
+    "{count}"
+  })
+
+  expect sizes == [1, 2, 1, 3, 1, 1, 1, 3, 2] and formatted == sizes.size
+}
