@@ -39,7 +39,7 @@ pub fn Axis.has_lines_of_size(self, size: Size) -> Bool {
 }
 
 // Sorts some records into the lines that they count toward. A line that has none is left out.
-pub fn Axis.group(self, records: [Int]) -> Map<Path, List<Int>> {
+fn Axis.group(self, records: [Int]) -> Map<Path, List<Int>> {
   claim every _, group in result { not group.is_empty() }
   claim every path: Path {
     (result.get(path) else [])
@@ -71,6 +71,17 @@ pub fn Axis.group(self, records: [Int]) -> Map<Path, List<Int>> {
   }
 
   groups
+}
+
+// Returns, for each of the lines, those of the records that are under it.
+pub fn Axis.share_out(self, records: [Int], lines: [Line]) -> List<List<Int>> {
+  claim result.size == lines.size
+  claim every at, line in lines {
+    if @has_lines_of_size(line.path.size) { result[at] == @under(records, line.path) }
+  }
+
+  groups = @group(records)
+  lines.map(line => groups.get(line.path) else [])
 }
 
 // Returns the lines in the order that they're shown.

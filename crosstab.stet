@@ -29,10 +29,10 @@ Labeled<K> is Shown {
 
 // Some records, and the levels of headings to arrange them by. It borrows the records.
 pub type Crosstab<R> {
-  records: [R],
+  internal records: [R],
   row_titles: List<Text> = [],
-  row_levels: List<Level> = [],
-  column_levels: List<Level> = [],
+  internal row_levels: List<Level> = [],
+  internal column_levels: List<Level> = [],
 }
 
 pub fn Crosstab.new(records: [R]) -> Crosstab<R> { Crosstab { records } }
@@ -73,39 +73,21 @@ pub fn Crosstab.tabulate<R, V: Copy, F: Owned, E>(
   value: fn(R) -> V fails E,
   combine: fn([V]) -> F fails E,
 ) -> Table<F> fails E {
-  spec side = axis_of(@row_levels, @records.size)
-  spec top = axis_of(@column_levels, @records.size)
-
-  // The table has all the lines of both heading trees, and no others.
-  claim if succeeds {
-    result.layout.down.paths == side.lines().map(line => line.path)
-      and result.layout.across.paths == top.lines().map(line => line.path)
-  }
-
-  // Each figure comes from just the records that are under both its row and its column, and is none
-  // exactly if there aren't any.
-  claim if succeeds {
-    every row, row_path in result.layout.down.paths {
-      every column, column_path in result.layout.across.paths {
-        own = top.under(side.under(range_list(0, @records.size), row_path), column_path)
-        match result.figures[row][column] {
-          none => own.size == 0
-          some(figure) =>
-            own.size > 0 and identical(figure, combine(own.map(at => value(@records[at]))))
-        }
-      }
-    }
-  }
-
   values = @records.map(value)
   down = axis_of(@row_levels, @records.size)
   across = axis_of(@column_levels, @records.size)
   rows = down.lines()
   columns = across.lines()
+  figures = rows.map(row => {
+    across.share_out(row.records, columns).map(own => {
+      if own.is_empty() { none } else { some(combine(own.map(record => values[record]))) }
+    })
+  })
+
   Table {
     rows: rows.map(row => down.labels(row.path)),
     columns: columns.map(column => across.labels(column.path)),
-    figures: rows.map(row => figures_in(row, across, columns, values, combine)),
+    figures,
     titles: if @row_titles.is_empty() { [""] } else { @row_titles },
     layout: Layout(
       headings_of(down, rows, max_rowspan),
@@ -119,39 +101,13 @@ pub fn Crosstab.tabulate<R, V: Copy, F: Owned, E>(
   }
 }
 
-fn figures_in<V: Copy, F: Owned, E>(
-  row: Line,
-  across: Axis,
-  columns: [Line],
-  values: [V],
-  combine: fn([V]) -> F fails E,
-) -> List<F?> fails E {
-  proved require every column in columns { across.has_lines_of_size(column.path.size) }
-  claim if succeeds {
-    result.size == columns.size and every at, column in columns {
-      own = across.under(row.records, column.path)
-      match result[at] {
-        none => own.size == 0
-        some(figure) =>
-          own.size > 0 and identical(figure, combine(own.map(record => values[record])))
-      }
-    }
-  }
-
-  groups = across.group(row.records)
-  columns.map(column => {
-    records = try groups.get(column.path)
-    some(combine(records.map(record => values[record])))
-  })
-}
-
 fn headings_of(tree: Axis, lines: [Line], max_span: Size) -> Headings {
   Headings(lines.map(line => line.path), tree.levels.size, max_span)
 }
 
 // A side with no levels gets a single heading for all the records, so that every cell has a heading
 // in each direction.
-fn axis_of(levels: [Level], record_count: Size) -> Axis {
+internal fn axis_of(levels: [Level], record_count: Size) -> Axis {
   if not levels.is_empty() { return Axis(levels, record_count) }
   Axis([Level(List.filled(record_count, "Total"), :ascending, :omitted)], record_count)
 }
@@ -163,7 +119,7 @@ pub type Table<F: Owned> {
   pub readonly columns: List<List<Text>>,
   pub readonly figures: List<List<F?>>,
   titles: List<Text>,
-  layout: Layout,
+  internal layout: Layout,
 }
 
 // Returns a <table> element. `format` gives the text of each figure, and isn't called for a cell

@@ -1,9 +1,29 @@
-// This file is only here for its proofs, and the package's users can't import it.
+// This file is only here for its proofs, and the package's users can't import it. The claims are
+// here, and not on the generic functions, so that they aren't proved again for each type that's
+// used.
 
-import ./crosstab { Crosstab, Table }
+import ./crosstab { Crosstab, Table, axis_of }
 
-// A generic function is proved for the closures that the package gives it. This `combine` keeps all
-// that it's given, so the proof shows exactly which values reach each cell.
+// This `combine` keeps all that it's given, so the claims say exactly which values reach each cell.
 pub fn values_in_each_cell(sheet: Crosstab<Int>) -> Table<List<Int>> {
+  spec down = axis_of(sheet.row_levels, sheet.records.size)
+  spec across = axis_of(sheet.column_levels, sheet.records.size)
+
+  // The table has all the lines of both heading trees, and no others.
+  claim result.layout.down.paths == down.lines().map(line => line.path)
+  claim result.layout.across.paths == across.lines().map(line => line.path)
+
+  // Each figure comes from just the records that are under both its row and its column, and is none
+  // exactly if there aren't any.
+  claim every row, row_path in result.layout.down.paths {
+    every column, column_path in result.layout.across.paths {
+      own = across.under(down.under(range_list(0, sheet.records.size), row_path), column_path)
+      match result.figures[row][column] {
+        none => own.size == 0
+        some(values) => own.size > 0 and values == own.map(at => sheet.records[at])
+      }
+    }
+  }
+
   sheet.tabulate(record => record, values => copy values)
 }
