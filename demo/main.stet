@@ -1,0 +1,43 @@
+// Prints a web page of sales, by region and city down the side and by year and quarter across the
+// top.
+
+import crosstab { Crosstab, Labeled }
+import markup
+
+type Usd = Decimal(2)
+
+data Sale { region: Text, city: Text, year: Int, quarter: Int, amount: Usd }
+
+const style: Html = embed "style.html"
+
+const sales: List<Sale> = [
+  Sale { region: "North", city: "Oslo", year: 2025, quarter: 3, amount: 1200.00 },
+  Sale { region: "North", city: "Oslo", year: 2025, quarter: 4, amount: 860.50 },
+  Sale { region: "North", city: "Oslo", year: 2025, quarter: 4, amount: 415.25 },
+  Sale { region: "North", city: "Bergen", year: 2025, quarter: 4, amount: 310.00 },
+  Sale { region: "North", city: "Bergen", year: 2026, quarter: 1, amount: 745.75 },
+  Sale { region: "South", city: "Rome", year: 2025, quarter: 3, amount: 2040.00 },
+  Sale { region: "South", city: "Rome", year: 2026, quarter: 2, amount: 1580.10 },
+  // This sale was refunded, so its cell shows zero, unlike the cells that have no sales.
+  Sale { region: "South", city: "Naples", year: 2026, quarter: 1, amount: 99.00 },
+  Sale { region: "South", city: "Naples", year: 2026, quarter: 1, amount: -99.00 },
+]
+
+fn sales_table() -> Html {
+  var sheet = Crosstab(sales)
+  sheet.add_rows("Region", sale => sale.region, total: :last("All regions"))
+  sheet.add_rows("City", sale => sale.city, total: :last("Subtotal"))
+  sheet.add_columns(sale => sale.year, total: :last("All years"))
+  sheet.add_columns(
+    sale => Labeled { key: sale.quarter, label: "Q{sale.quarter}" },
+    total: :last("Full year"),
+  )
+
+  sums = sheet.tabulate(sale => sale.amount, amounts => amounts.sum())
+  sums.html("sales", sum => sum.text().with_commas(), caption: "Sales in dollars")
+}
+
+fn main() {
+  page: Html = "<!doctype html><html lang='en'><meta charset='utf-8'><title>Sales</title>{style}{sales_table()}"
+  Console.print(page.text())
+}
