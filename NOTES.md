@@ -12,3 +12,13 @@
 5. A merged heading spans its own children, and nothing else.
 6. Each data cell names exactly the headings to its left and above it.
 7. Nothing in my data can become markup.
+
+## Other rules
+- A side with no levels has the single heading "Total". To word it yourself, add a level with a constant key.
+- A total is shown even if it has only one heading to add up.
+- `:as_found` goes by where a key first appears among all the records, so a level has the same order under every parent.
+- Headings are told apart by their keys, and not their text. A key that reads "Total" isn't a total. Two `Labeled` keys are the same only if both their key and their label are.
+- A data cell names its row headings and then its column headings, each from the outermost inward. A heading names the headings that it's nested in, and a row heading also names its level's title.
+- Where a long heading is repeated in pieces, a cell names the piece that's in its own row or column.
+- A blank title gives a plain corner cell, and not a heading.
+- Any text will do as an id prefix. Spaces and other awkward characters in it are percent-encoded.

@@ -1,2 +1,79 @@
 # crosstab
-A Stet package that arranges records into an HTML table with nested row and column headings.
+A Stet package that arranges records into an HTML table with nested row and column headings. It builds both heading trees, leaves out empty branches, places totals where you ask, merges headings over their children, and has each cell name its headings for screen readers.
+
+## Using it
+Add it with `stet add PATH/TO/crosstab local/crosstab`. It writes markup, so put the line `may use Html` below its entry in your package.stet.
+
+```stet
+import local/crosstab { Crosstab, Labeled }
+
+data Sale { region: Text, city: Text, year: Int, quarter: Int, amount: Int }
+
+const sales: List<Sale> = [
+  Sale { region: "North", city: "Oslo", year: 2025, quarter: 4, amount: 1200 },
+  Sale { region: "North", city: "Bergen", year: 2026, quarter: 1, amount: 300 },
+  Sale { region: "South", city: "Rome", year: 2026, quarter: 1, amount: 2000 },
+]
+
+fn main() {
+  var sheet = Crosstab(sales)
+  sheet.add_rows("Region", sale => sale.region, total: :last("All regions"))
+  sheet.add_rows("City", sale => sale.city, total: :last("Subtotal"))
+  sheet.add_columns(sale => sale.year, total: :last("All years"))
+  sheet.add_columns(sale => Labeled { key: sale.quarter, label: "Q{sale.quarter}" })
+
+  sums = sheet.tabulate(sale => sale.amount, amounts => amounts.sum())
+  Console.print(sums.html("sales", sum => sum.with_commas(), caption: "Sales").text())
+}
+```
+
+That prints the markup for this table:
+
+```text
++-------------+----------+-------+-------+-----------+
+| Region      | City     | 2025  | 2026  | All years |
+|             |          +-------+-------+           |
+|             |          | Q4    | Q1    |           |
++-------------+----------+-------+-------+-----------+
+| North       | Bergen   |       |   300 |       300 |
+|             | Oslo     | 1,200 |       |     1,200 |
+|             | Subtotal | 1,200 |   300 |     1,500 |
++-------------+----------+-------+-------+-----------+
+| South       | Rome     |       | 2,000 |     2,000 |
+|             | Subtotal |       | 2,000 |     2,000 |
++-------------+----------+-------+-------+-----------+
+| All regions            | 1,200 | 2,300 |     3,500 |
++------------------------+-------+-------+-----------+
+```
+
+demo/main.stet prints a whole page, with styles. Build it with `stet build demo/main.stet -o tmp/demo`, and run `tmp/demo > tmp/sales.html`.
+
+| Call | What it does |
+|-|-|
+| `Crosstab(records)` | Starts from a list of records of any type. |
+| `add_rows(title, key, total:, order:)` | Adds a level of headings down the side, inside those added before. The title goes in the corner. |
+| `add_columns(key, total:, order:)` | Adds a level of headings across the top. |
+| `tabulate(value, combine)` | Returns a `Table`. Each cell that has records gets `combine` of their values, in the records' order. Totals do too, so a mean, a median or a count of distinct values comes out right. |
+| `table.html(id_prefix, format, caption:)` | Returns the `<table>` as an `Html`, with all text escaped. Give each table on a page its own `id_prefix`. |
+| `table.rows`, `columns`, `figures` | Hold the labels and the figures, for other uses. `figures[row][column]` is none where there are no records. |
+
+- **Keys** can be text, integers, decimals, dates, or anything else that can be ordered, printed and used in a Map. `Labeled { key, label }` sorts by one thing and shows another.
+- **`order`** is `:ascending` (the default), `:descending` or `:as_found`. Text is ordered by its bytes.
+- **`total`** is `:omitted` (the default), `:first(label)` or `:last(label)`. It adds a heading that stands for all the others on its level. On the outermost level that's the grand total, and on an inner level it's a subtotal for each parent.
+- **Styles** can use the class `crosstab` on the table, and `total` on totals and their headings. A cell with no records matches `td:empty`.
+- If one of your functions fails, the call fails in the same way.
+
+## What's proved
+- Counting spans, the cells of the layout cover every place in every row, with no overlaps, and each row lists its cells from left to right.
+- Two records get the same heading on a level exactly if their keys are equal.
+- There's one row or column for each combination of headings that has records, and for each requested total that has records. There are no others.
+- Each figure, totals included, is combined from exactly the records under its row and its column, each once and in order. There's no figure exactly if there are no such records.
+- A merged heading covers only rows or columns that have its key and its parents' keys.
+- In the layout, a data cell's headings are exactly those to its left and above it.
+
+The proofs cover calls that return. The one about keys is checked for the key types that this project uses, and the one about figures for Int records with a `combine` that keeps all it's given (proved.stet).
+
+## What's only tested
+Writing the layout as HTML is only tested, including the spans, ids, `headers`, escaping and empty cells as they appear in the markup. So are passing your key functions' answers to the levels, the order and labels of headings, and that a heading spans *all* its children. tests/model.tests reads the markup of generated tables back as a browser would place it, and compares it with a slow model. No real browser or screen reader is involved. test/large.stet runs a million records into 70,000 rows, in about 1.5 seconds and 270 MB.
+
+It's checked at run time that there are at most 1,000 levels of rows and 65,534 of columns, which is as many as a cell can span.
