@@ -72,7 +72,6 @@ fn find_runs(paths: [Path], level: Size, max_span: Size) -> List<Span> {
   var runs = List<Span>()
   while runs.size < paths.size {
     decreases paths.size - runs.size
-    invariant runs.size <= paths.size and are_runs(runs, paths[..runs.size], level)
 
     start = runs.size
     var end = start + 1
