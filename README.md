@@ -65,7 +65,7 @@ demo/main.stet prints a whole page, with styles. Build it with `stet build demo/
 
 ## What's proved
 - Counting spans, the cells of the layout cover every place in every row, with no overlaps, and each row lists its cells from left to right.
-- Two records get the same heading on a level exactly if their keys are equal.
+- A level groups two records together exactly if their keys are equal.
 - There's one row or column for each combination of headings that has records, and for each requested total that has records. There are no others.
 - Each figure, totals included, is combined from exactly the records under its row and its column, each once and in order. There's no figure exactly if there are no such records.
 - A merged heading covers only rows or columns that have its key and its parents' keys.

@@ -35,6 +35,11 @@ pub spec fn Axis.under(self, records: [Int], path: [Int]) -> [Int] {
 
 // Whether paths of this size are lines: those that reach the innermost level, and the totals.
 pub fn Axis.has_lines_of_size(self, size: Size) -> Bool {
+  claim result == match @levels.get(size) {
+    some(level) => level.total is :first(_) | :last(_)
+    none => size == @levels.size
+  }
+
   size == @levels.size or (size < @levels.size and @levels[size].total is not :omitted)
 }
 

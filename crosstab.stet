@@ -108,6 +108,8 @@ fn headings_of(tree: Axis, lines: [Line], max_span: Size) -> Headings {
 // A side with no levels gets a single heading for all the records, so that every cell has a heading
 // in each direction.
 internal fn axis_of(levels: [Level], record_count: Size) -> Axis {
+  claim result.paths.size == record_count and (levels.is_empty() or result.levels == levels)
+
   if not levels.is_empty() { return Axis(levels, record_count) }
   Axis([Level(List.filled(record_count, "Total"), :ascending, :omitted)], record_count)
 }

@@ -44,6 +44,11 @@ pub fn Headings.is_total(self, line: Size) -> Bool { @paths[line].size < @depth 
 pub fn Headings.block_at(self, line: Size, level: Size) -> Block {
   require line < @paths.size, level < @depth
 
+  // A heading never reaches over a line that has another key, or another parent.
+  claim every other in result.lines.start..result.lines.end {
+    other == line or every outer in 0..level + 1 { @paths[other][outer] == @paths[line][outer] }
+  }
+
   key_count = @paths[line].size
   if level < key_count {
     return Block { lines: @runs[level][line], levels: Span.at(level) }
