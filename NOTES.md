@@ -22,3 +22,5 @@
 - Where a long heading is repeated in pieces, a cell names the piece that's in its own row or column.
 - A blank title gives a plain corner cell, and not a heading.
 - Any text will do as an id prefix. Spaces and other awkward characters in it are percent-encoded.
+- An empty caption is left out.
+- A NUL in any text is written as it is, and a browser drops it. HTML has no way to show one.

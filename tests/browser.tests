@@ -1,5 +1,6 @@
 // Reads a table's markup back, and places its cells as the HTML standard says a browser does. It
-// fails the test if cells overlap, leave a gap or reach out of their row group.
+// fails the test if cells overlap, leave a gap or reach out of their row group, or if there's an
+// element or a text where a table can't have one.
 
 import html
 
@@ -16,13 +17,47 @@ pub data Cell {
 }
 
 // `places[row][column]` is the position in `cells` of the one that covers that place.
-pub data Grid { cells: List<Cell>, places: List<List<Int>>, head_height: Int }
+pub data Grid { caption: Text?, cells: List<Cell>, places: List<List<Int>>, head_height: Int }
 
 pub fn Grid.at(self, row: Int, column: Int) -> read Cell { @cells[@places[row][column]] }
 
 pub fn Grid.width(self) -> Int { @places[0].size }
 
+// A browser would move anything else out of the table, or drop it.
+table can_contain(parent: Str, child: Str) -> Bool {
+  "body"             | "table"                         => true
+  "table"            | "caption" or "thead" or "tbody" => true
+  "thead" or "tbody" | "tr"                            => true
+  "tr"               | "th" or "td"                    => true
+  _                  | _                               => false
+}
+
+// Checks that the markup is one table with its parts in order, and returns its caption.
+fn read_outline(source: Str) -> Text? {
+  var open: List<Text> = ["body"], parts = List<Text>(), caption = ""
+  for token in html.tokens(source) {
+    parent = open[open.size - 1]
+    match token {
+      :start(tag) => {
+        expect can_contain(parent, tag.name)
+        if parent is "body" | "table" { parts.push(tag.name) }
+        open.push(tag.name)
+      }
+      :end(name) => expect open.pop() == name
+      :text(text) if parent == "caption" => caption.add(text)
+      :text(text) => expect parent is "th" | "td" or text.trim().is_empty()
+      :comment(_) => panic("the table has a comment")
+    }
+  }
+
+  expect open == ["body"]
+  if parts == ["table", "thead", "tbody"] { return none }
+  expect parts == ["table", "caption", "thead", "tbody"]
+  caption
+}
+
 pub fn read_table(source: Str) -> Grid {
+  caption = read_outline(source)
   var cells = List<Cell>(), covered = Map<(Int, Int), Int>()
   var row = 0, column = 0, head_height = 0, is_in_cell = false
   for token in html.tokens(source) {
@@ -58,7 +93,7 @@ pub fn read_table(source: Str) -> Grid {
   width = cells.map(cell => cell.column + cell.width).max() else 0
   expect covered.size == row * width
   places = List.filled_by(row, y => List.filled_by(width, x => covered[(y, x)]))
-  Grid { cells, places, head_height }
+  Grid { caption, cells, places, head_height }
 }
 
 fn cell_of(tag: html.Tag, row: Int, column: Int) -> Cell {

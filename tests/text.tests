@@ -1,0 +1,38 @@
+// Checks that the caller's text reaches a browser as text, and in the right place.
+
+import crosstab { Crosstab }
+import ./browser { Grid, read_table }
+
+// The table has one title, and a key and a total on each side. Every text in it is the given one.
+fn with_text_everywhere(text: Str) -> Grid {
+  records = [1]
+  var sheet = Crosstab(records)
+  sheet.add_rows(text, _ => Text(text), total: :first(text))
+  sheet.add_columns(_ => Text(text), total: :last(text))
+  counts = sheet.tabulate(_ => 1, ones => ones.size)
+  read_table(counts.html(text, _ => Text(text), caption: text).text())
+}
+
+fn check_reads_back(text: Str) {
+  grid = with_text_everywhere(text)
+  shown = text.replace("\x00", "")  // HTML has no way to write a NUL, and a browser drops one.
+  expect grid.caption == if text.is_empty() { none } else { some(shown) }
+  expect grid.cells[0].text == if text.is_blank() { "" } else { shown }
+  expect grid.cells[1..].map(cell => cell.text) == List.filled(8, shown)
+  expect grid.at(2, 1).headers.map(id => some(id)) == [grid.at(2, 0).id, grid.at(0, 1).id]
+}
+
+test "the caption is the table's own, and is left out if it's empty" {
+  expect with_text_everywhere("Sales").caption == "Sales"
+  expect with_text_everywhere("").caption is none
+}
+
+test "text that looks like markup reads back as it was given" {
+  check_reads_back(
+    each(`"><script>`, `' onclick='x`, "</caption></td>", "<!--", "&amp;", "a\tb\r\n")
+  )
+}
+
+test "a NUL is lost, but not the text around it" { check_reads_back(each("\x00", "<\x00b>")) }
+
+test "any text reads back as it was given" (text: Text) { check_reads_back(text) }
