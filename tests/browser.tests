@@ -8,6 +8,7 @@ pub data Cell {
   is_heading: Bool,
   is_total: Bool,
   id: Text?,
+  scope: Text?,
   headers: List<Text>,
   text: Text,
   row: Int,
@@ -101,6 +102,7 @@ fn cell_of(tag: html.Tag, row: Int, column: Int) -> Cell {
     is_heading: tag.name == "th",
     is_total: tag.get("class") == "total",
     id: tag.get("id"),
+    scope: tag.get("scope"),
     headers: (tag.get("headers") else "").words().map(id => Text(id)),
     text: "",
     row,

@@ -6,9 +6,17 @@ import ./browser { Cell, Grid, read_table }
 // There are few keys, so that records often share them.
 type Digit = Int where 0 <= it <= 2
 type Place = omitted | first | last
-data Choice { field: Digit, order: Order, total: Place }
+data Choice { field: Digit, order: Order, total: Place, title: Title = :region }
 type Side = List<Choice> where it.size <= 3
 data Record { number: Int, keys: [Digit; 3] }
+
+table Title    | text: Str    | is_heading: Bool {
+  region       | "Region"     | true
+  padded       | " City "     | true
+  empty        | ""           | false
+  spaces       | "  "         | false
+  other_spaces | "\t\u{a0}\n" | false
+}
 
 // A row or a column, with the numbers of its records.
 data Leaf { labels: List<Text>, numbers: List<Int> }
@@ -57,7 +65,12 @@ fn total_of(choice: Choice) -> crosstab.Total {
 fn shown(records: [Record], down: [Choice], across: [Choice]) -> Grid {
   var sheet = Crosstab(records)
   for choice in down {
-    sheet.add_rows("title", record => record.keys[choice.field], total_of(choice), choice.order)
+    sheet.add_rows(
+      choice.title.text,
+      record => record.keys[choice.field],
+      total_of(choice),
+      choice.order,
+    )
   }
 
   for choice in across {
@@ -87,6 +100,37 @@ fn check_headings(lines: [Leaf], headings: [List<Cell>]) {
   }
 }
 
+fn Cell.names(self, headings: [Cell]) -> Bool {
+  @headers.map(id => some(id)) == headings.map(heading => heading.id)
+}
+
+// Each level of rows has a corner cell, which is a heading unless its title is blank.
+fn check_corner(grid: Grid, titles: [Title]) {
+  for x, title in titles {
+    cell = grid.at(0, x)
+    expect cell.height == grid.head_height and cell.width == 1
+    expect cell.is_heading == title.is_heading and not cell.is_total and cell.headers.is_empty()
+    expect cell.text == if title.is_heading { title.text } else { "" }
+    expect if title.is_heading { cell.scope == "col" } else { cell.scope is none }
+  }
+}
+
+// A heading names those that it's nested in, and a row heading then names its level's title.
+fn check_nesting(grid: Grid, beside: [List<Cell>], above: [List<Cell>]) {
+  for headings in beside {
+    for level, heading in headings {
+      title: List<Cell> = if grid.at(0, level).is_heading { [grid.at(0, level)] } else { [] }
+      expect heading.scope == "row" and heading.names(headings[..level] + title)
+    }
+  }
+
+  for headings in above {
+    for level, heading in headings {
+      expect heading.scope == "col" and heading.names(headings[..level])
+    }
+  }
+}
+
 fn check_table(keys: [[Digit; 3]], down: [Choice], across: [Choice]) {
   records = List.filled_by(keys.size, number => Record { number, keys: keys[number] })
   rows = model(records, down)
@@ -101,6 +145,8 @@ fn check_table(keys: [[Digit; 3]], down: [Choice], across: [Choice]) {
     List.filled_by(columns.size, x => distinct(List.filled_by(top, y => grid.at(y, left + x))))
   check_headings(rows, beside)
   check_headings(columns, above)
+  check_corner(grid, if down.is_empty() { [Title.empty] } else { down.map(choice => choice.title) })
+  check_nesting(grid, beside, above)
 
   ids = grid.cells.filter_map(cell => cell.id)
   expect Set.of(ids).size == ids.size
@@ -113,7 +159,7 @@ fn check_table(keys: [[Digit; 3]], down: [Choice], across: [Choice]) {
       expect cell.text == if numbers.is_empty() { "" } else { "{numbers}" }
       expect not cell.is_heading and cell.width == 1 and cell.height == 1
       expect cell.is_total == (row.labels + column.labels).has("all")
-      expect cell.headers.map(id => some(id)) == (beside[y] + above[x]).map(heading => heading.id)
+      expect cell.names(beside[y] + above[x])
     }
   }
 }
@@ -131,6 +177,15 @@ test "a deep table agrees with the model, wherever its totals are" {
   ]
 
   check_table(keys, side, side.reversed())
+}
+
+test "a title is a heading, and its level's headings name it, unless it's blank" {
+  side: List<Choice> = [
+    Choice { field: 0, order: :ascending, total: :last, title: each(Title.all) },
+    Choice { field: 1, order: :ascending, total: :first, title: each(Title.all) },
+  ]
+
+  check_table([[0, 0, 0], [0, 1, 0], [1, 1, 0]], side, side)
 }
 
 test "a heading too wide for a browser is repeated, and each cell names the piece above it" {
