@@ -1,6 +1,6 @@
 // Reads a table's markup back, and places its cells as the HTML standard says a browser does. It
-// fails the test if cells overlap, leave a gap or reach out of their row group, or if there's an
-// element or a text where a table can't have one.
+// fails the test if cells overlap, leave a gap or reach out of their row group, if an id is
+// repeated or missing, or if there's an element or a text where a table can't have one.
 
 import html
 
@@ -15,6 +15,11 @@ pub data Cell {
   column: Int,
   height: Int,
   width: Int,
+}
+
+// Whether the cell names just these headings, in this order.
+pub fn Cell.names(self, headings: [Cell]) -> Bool {
+  @headers.map(id => some(id)) == headings.map(heading => heading.id)
 }
 
 // `places[row][column]` is the position in `cells` of the one that covers that place.
@@ -93,8 +98,16 @@ pub fn read_table(source: Str) -> Grid {
 
   width = cells.map(cell => cell.column + cell.width).max() else 0
   expect covered.size == row * width
+  check_ids(cells)
   places = List.filled_by(row, y => List.filled_by(width, x => covered[(y, x)]))
   Grid { caption, cells, places, head_height }
+}
+
+// No two cells have the same id, and each id that a cell names is another's.
+fn check_ids(cells: [Cell]) {
+  ids = Set.of(cells.filter_map(cell => cell.id))
+  expect ids.size == cells.count(cell => cell.id is not none)
+  for cell in cells { expect cell.headers.all(id => ids.has(id) and id != cell.id) }
 }
 
 fn cell_of(tag: html.Tag, row: Int, column: Int) -> Cell {

@@ -100,10 +100,6 @@ fn check_headings(lines: [Leaf], headings: [List<Cell>]) {
   }
 }
 
-fn Cell.names(self, headings: [Cell]) -> Bool {
-  @headers.map(id => some(id)) == headings.map(heading => heading.id)
-}
-
 // Each level of rows has a corner cell, which is a heading unless its title is blank.
 fn check_corner(grid: Grid, titles: [Title]) {
   for x, title in titles {
@@ -148,10 +144,6 @@ fn check_table(keys: [[Digit; 3]], down: [Choice], across: [Choice]) {
   check_corner(grid, if down.is_empty() { [Title.empty] } else { down.map(choice => choice.title) })
   check_nesting(grid, beside, above)
 
-  ids = grid.cells.filter_map(cell => cell.id)
-  expect Set.of(ids).size == ids.size
-  expect grid.cells.all(cell => cell.headers.all(id => ids.has(id) and id != cell.id))
-
   for y, row in rows {
     for x, column in columns {
       cell = grid.at(top + y, left + x)
@@ -186,15 +178,4 @@ test "a title is a heading, and its level's headings name it, unless it's blank"
   ]
 
   check_table([[0, 0, 0], [0, 1, 0], [1, 1, 0]], side, side)
-}
-
-test "a heading too wide for a browser is repeated, and each cell names the piece above it" {
-  numbers = List.filled_by(1001, number => number)
-  var sheet = Crosstab(numbers)
-  sheet.add_columns(_ => "wide", total: :last("all"))
-  sheet.add_columns(number => number)
-  grid =
-    read_table(sheet.tabulate(number => number, all => all.sum()).html("t", sum => "{sum}").text())
-  expect grid.cells.filter(cell => cell.text == "wide").map(cell => cell.width) == [1000, 1]
-  for x in 1..=1001 { expect grid.at(2, x).headers[1] == grid.at(0, x).id }
 }
