@@ -2,6 +2,8 @@
 // here, and not taken from the code that's tested.
 
 import crosstab { Crosstab }
+import sim
+import tasks
 import ./browser { Grid, read_table }
 
 fn shown(sheet: Crosstab<Int>) -> Grid {
@@ -33,4 +35,39 @@ test "a heading too tall for a browser is repeated, and each cell names the piec
     expect grid.at(y, 1).names([grid.at(y, 0)])
     expect grid.at(y, 2).names([grid.at(y, 0), grid.at(y, 1), grid.at(0, 2)])
   }
+}
+
+const one_record: List<Int> = [7]
+
+// The outermost level of each side has a total, whose heading spans all of that side's levels.
+fn with_levels(rows: Int, columns: Int) -> Crosstab<Int> {
+  var sheet = Crosstab(one_record)
+  sheet.add_rows("", number => number, total: :last("all"))
+  sheet.add_columns(number => number, total: :last("all"))
+  for _ in 1..rows { sheet.add_rows("", number => number) }
+  for _ in 1..columns { sheet.add_columns(number => number) }
+  sheet
+}
+
+fn accepts_levels(rows: Int, columns: Int) -> Bool {
+  sim.allow_panics(1)
+  tasks.isolated(() => { _ = with_levels(rows, columns) }) catch stop {
+    expect stop.reason is :panic
+    return false
+  }
+
+  true
+}
+
+test "a side may have as many levels as a cell can span, and no more" {
+  expect accepts_levels(1000, 65_534)
+  expect not accepts_levels(1001, 1)
+  expect not accepts_levels(1, 65_535)
+}
+
+test "a total's heading spans all of the most levels of rows" {
+  set_time_limit(120s)
+  grid = shown(with_levels(1000, 1))
+  expect grid.at(2, 0).text == "all" and grid.at(2, 0).width == 1000
+  expect grid.at(2, 1000).names([grid.at(2, 0), grid.at(0, 1000)])
 }
