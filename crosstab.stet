@@ -31,9 +31,10 @@ Labeled<K> is Shown {
 pub type Crosstab<R> {
   internal records: [R],
   row_titles: List<Text> = [],
-  internal row_levels: List<Level> = [],
-  internal column_levels: List<Level> = [],
+  internal readonly row_levels: List<Level> = [],
+  internal readonly column_levels: List<Level> = [],
 }
+  claim @row_levels.size <= max_colspan and @column_levels.size <= max_rowspan
 
 pub fn Crosstab.new(records: [R]) -> Crosstab<R> { Crosstab { records } }
 
@@ -108,7 +109,8 @@ fn headings_of(tree: Axis, lines: [Line], max_span: Size) -> Headings {
 // A side with no levels gets a single heading for all the records, so that every cell has a heading
 // in each direction.
 internal fn axis_of(levels: [Level], record_count: Size) -> Axis {
-  claim result.paths.size == record_count and (levels.is_empty() or result.levels == levels)
+  claim result.paths.size == record_count
+  claim if levels.is_empty() { result.levels.size == 1 } else { result.levels == levels }
 
   if not levels.is_empty() { return Axis(levels, record_count) }
   Axis([Level(List.filled(record_count, "Total"), :ascending, :omitted)], record_count)

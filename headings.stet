@@ -23,19 +23,21 @@ pub data Block { lines: Span, levels: Span }
 // `runs[level][line]` is the lines that share a heading with that one at that level.
 pub type Headings {
   pub readonly depth: Size,
+  pub readonly max_span: Size,
   pub readonly paths: List<Path>,
   runs: List<List<Span>>,
 }
-  claim @depth >= 1 and @runs.size == @depth
+  claim @depth >= 1 and @max_span >= 1 and @runs.size == @depth
   claim every level, runs in @runs { are_runs(runs, @paths, level) }
+  claim every level, runs in @runs { are_cut_to_fit(runs, @paths, level, @max_span) }
 
 // A heading that has more than `max_span` lines is cut into pieces.
 pub fn Headings.new(take paths: List<Path>, depth: Size, max_span: Size) -> Headings {
   require depth >= 1, max_span >= 1
-  claim result.depth == depth and result.paths == old paths
+  claim result.depth == depth and result.max_span == max_span and result.paths == old paths
 
   runs = List.filled_by(depth, level => find_runs(paths, level, max_span))
-  Headings { depth, paths, runs }
+  Headings { depth, max_span, paths, runs }
 }
 
 pub fn Headings.is_total(self, line: Size) -> Bool { @paths[line].size < @depth }
@@ -65,14 +67,7 @@ fn share_heading(a: [Int], b: [Int], level: Size) -> Bool {
 fn find_runs(paths: [Path], level: Size, max_span: Size) -> List<Span> {
   require max_span >= 1
   claim are_runs(result, paths, level)
-
-  // No run is too long, and none ends early unless it's full.
-  claim every run in result {
-    run.size() <= max_span
-      and (run.size() == max_span
-        or run.end == paths.size
-        or not share_heading(paths[run.start], paths[run.end], level))
-  }
+  claim are_cut_to_fit(result, paths, level, max_span)
 
   var runs = List<Span>()
   while runs.size < paths.size {
@@ -98,5 +93,16 @@ spec fn are_runs(runs: [Span], paths: [Path], level: Size) -> Bool {
     run.has(line) and run.end <= runs.size and every other in run.start..run.end {
       runs[other] == run and (other == line or share_heading(paths[line], paths[other], level))
     }
+  }
+}
+
+// No run is too long, and none ends early unless it's full.
+spec fn are_cut_to_fit(runs: [Span], paths: [Path], level: Size, max_span: Size) -> Bool {
+  every run in runs {
+    run.start < run.end <= paths.size
+      and run.size() <= max_span
+      and (run.size() == max_span
+        or run.end == paths.size
+        or not share_heading(paths[run.start], paths[run.end], level))
   }
 }

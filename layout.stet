@@ -25,8 +25,21 @@ pub type Role =
   | figure(Size, Size)
 
 pub type Layout { pub readonly down: Headings, pub readonly across: Headings }
+  claim fit_html(@down, @across)
 
-pub fn Layout.new(take down: Headings, take across: Headings) -> Layout { Layout { down, across } }
+pub fn Layout.new(take down: Headings, take across: Headings) -> Layout {
+  proved require fit_html(down, across)
+
+  Layout { down, across }
+}
+
+// Each side's headings are cut at HTML's limit, and a total's can span all of that side's levels.
+pub spec fn fit_html(down: Headings, across: Headings) -> Bool {
+  down.max_span == max_rowspan
+    and across.max_span == max_colspan
+    and down.depth <= max_colspan
+    and across.depth <= max_rowspan
+}
 
 // The number of rows of column headings.
 pub fn Layout.head_height(self) -> Size { @across.depth }
@@ -161,6 +174,15 @@ pub proof fn cells_tile_the_grid(layout: Layout, row: Size, column: Size) {
   }
 
   cell_is_whole(layout, row, column, owner.rows.start, owner.columns.start)
+}
+
+// A browser takes every span as it's written. The numbers are the HTML standard's, and are repeated
+// here so that the claim doesn't rest on the constants. To a browser, a span of 0 isn't empty.
+pub proof fn spans_are_within_limits(layout: Layout, row: Size) {
+  require row < layout.height()
+  claim every cell in layout.cells_in(row) {
+    1 <= cell.rows.size() <= 65_534 and 1 <= cell.columns.size() <= 1000
+  }
 }
 
 // Every place that a cell covers leads back to that cell.
