@@ -1,10 +1,34 @@
 // The heading tree of one side of the table. The tree is kept as the list of its leaves, each with
 // the path that leads to it. Paths come only from records, so no branch is ever empty.
 
+part proofs/axis
+
 import ./level { Level }
 
 // The ranks of some nested headings, from the outermost level inward.
 pub type Path = List<Int>
+
+// Whether `other` is under the heading that `path` has at this level.
+pub spec fn is_under_heading(other: [Int], path: [Int], level: Int) -> Bool {
+  0 <= level < path.size
+    and level < other.size
+    and every outer in 0..level + 1 { other[outer] == path[outer] }
+}
+
+// The paths under each heading are next to each other.
+pub spec fn are_grouped(paths: [Path]) -> Bool {
+  every last in 0..paths.size {
+    every between in 0..last {
+      every first in 0..between {
+        every level in 0..paths[first].size {
+          if is_under_heading(paths[last], paths[first], level) {
+            is_under_heading(paths[between], paths[first], level)
+          }
+        }
+      }
+    }
+  }
+}
 
 // A row or a column. A total's path stops short of the level that it totals. `records` has the
 // positions of the records under the path, in order.
@@ -12,7 +36,10 @@ pub data Line { path: Path, records: List<Int> }
 
 // `paths` has each record's path through all of the levels.
 pub type Axis { pub readonly levels: List<Level>, pub readonly paths: List<Path> }
-  claim every path in @paths { path.size == @levels.size }
+  claim every path in @paths {
+    path.size == @levels.size
+      and every depth, rank in path { 0 <= rank < @levels[depth].labels.size }
+  }
 
 pub fn Axis.new(take levels: List<Level>, record_count: Size) -> Axis {
   claim result.levels == old levels and result.paths.size == record_count
@@ -108,11 +135,14 @@ pub fn Axis.lines(self) -> List<Line> {
   }
 
   claim result.all_distinct(line => line.path)
+  claim are_grouped(result.map(line => line.path))
 
   records = List.filled_by(@paths.size, record => record)
   prove records == all
   var lines = @group(records).map((path, records_under) => Line { path, records: records_under })
+  proof sort_keys_are_ordered(self, lines)
   lines.sort_by(line => @sort_key(line.path))
+  proof sorting_groups_paths(self, lines.map(line => line.path))
   lines
 }
 
@@ -127,4 +157,9 @@ pub fn Axis.labels(self, path: [Int]) -> List<Text> {
   var labels = List.filled_by(path.size, level => @levels[level].labels[path[level]])
   if @levels.get(path.size)?.total is some(:first(label) | :last(label)) { labels.push(label) }
   labels
+}
+
+// Whether each rank is that of a heading on its level.
+spec fn Axis.is_path(self, path: [Int]) -> Bool {
+  path.size <= @levels.size and every depth, rank in path { 0 <= rank < @levels[depth].labels.size }
 }

@@ -11,7 +11,12 @@ pub type Total = omitted | first(Text) | last(Text)
 
 // `labels` has the text of each heading, in order, and `ranks` has the position there of each
 // record's heading.
-pub data Level { labels: List<Text>, ranks: List<Int>, total: Total }
+pub type Level {
+  pub readonly labels: List<Text>,
+  pub readonly ranks: List<Int>,
+  pub readonly total: Total,
+}
+  claim every rank in @ranks { 0 <= rank < @labels.size }
 
 // Makes a level from the key of each record.
 pub fn Level.new<K: Ordered + Key + Shown + Copy>(
