@@ -9,7 +9,7 @@
 pub module
 
 import markup
-import ./axis { Axis, Line }
+import ./axis { Axis, Line, are_grouped }
 import ./headings { Headings }
 import ./layout { Layout, max_colspan, max_rowspan }
 import ./level { Level }
@@ -103,6 +103,8 @@ pub fn Crosstab.tabulate<R, V: Copy, F: Owned, E>(
 }
 
 fn headings_of(tree: Axis, lines: [Line], max_span: Size) -> Headings {
+  proved require are_grouped(lines.map(line => line.path))
+
   Headings(lines.map(line => line.path), tree.levels.size, max_span)
 }
 

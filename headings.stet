@@ -1,7 +1,7 @@
 // Merges the headings of one side of the table. The same code serves both sides, so it speaks of
 // lines and levels, and not of rows and columns.
 
-import ./axis { Path }
+import ./axis { Path, are_grouped, is_under_heading }
 
 // The positions from `start` up to, but not including, `end`.
 pub data Span { start: Size, end: Size }
@@ -28,12 +28,14 @@ pub type Headings {
   runs: List<List<Span>>,
 }
   claim @depth >= 1 and @max_span >= 1 and @runs.size == @depth
+  claim are_grouped(@paths)
   claim every level, runs in @runs { are_runs(runs, @paths, level) }
   claim every level, runs in @runs { are_cut_to_fit(runs, @paths, level, @max_span) }
 
 // A heading that has more than `max_span` lines is cut into pieces.
 pub fn Headings.new(take paths: List<Path>, depth: Size, max_span: Size) -> Headings {
   require depth >= 1, max_span >= 1
+  proved require are_grouped(paths)
   claim result.depth == depth and result.max_span == max_span and result.paths == old paths
 
   runs = List.filled_by(depth, level => find_runs(paths, level, max_span))
@@ -49,6 +51,13 @@ pub fn Headings.block_at(self, line: Size, level: Size) -> Block {
   // A heading never reaches over a line that has another key, or another parent.
   claim every other in result.lines.start..result.lines.end {
     other == line or every outer in 0..level + 1 { @paths[other][outer] == @paths[line][outer] }
+  }
+
+  // It reaches over all the rest of its lines, unless it's already as long as it can be.
+  claim every later in line..@paths.size {
+    if is_under_heading(@paths[later], @paths[line], level) {
+      result.lines.has(later) or result.lines.size() == @max_span
+    }
   }
 
   key_count = @paths[line].size

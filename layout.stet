@@ -4,6 +4,7 @@
 //     --------------+----------------
 //     row headings  | figures
 
+import ./axis { is_under_heading }
 import ./headings { Headings, Span }
 
 // The HTML standard has browsers cut longer spans down to these, which would shift other cells.
@@ -182,6 +183,43 @@ pub proof fn spans_are_within_limits(layout: Layout, row: Size) {
   require row < layout.height()
   claim every cell in layout.cells_in(row) {
     1 <= cell.rows.size() <= 65_534 and 1 <= cell.columns.size() <= 1000
+  }
+}
+
+// A row heading spans the rows under it and no others, and is cut only where HTML requires it.
+pub proof fn row_headings_span_their_children(
+  layout: Layout,
+  line: Size,
+  later: Size,
+  level: Size,
+) {
+  require line < later < layout.down.paths.size, level < layout.stub_width()
+
+  spec cell = layout.cell_at(layout.head_height() + line, level)
+  spec is_merged = cell == layout.cell_at(layout.head_height() + later, level)
+
+  claim if is_under_heading(layout.down.paths[later], layout.down.paths[line], level) {
+    is_merged or cell.rows.size() == 65_534
+  } else {
+    not is_merged
+  }
+}
+
+pub proof fn column_headings_span_their_children(
+  layout: Layout,
+  line: Size,
+  later: Size,
+  level: Size,
+) {
+  require line < later < layout.across.paths.size, level < layout.head_height()
+
+  spec cell = layout.cell_at(level, layout.stub_width() + line)
+  spec is_merged = cell == layout.cell_at(level, layout.stub_width() + later)
+
+  claim if is_under_heading(layout.across.paths[later], layout.across.paths[line], level) {
+    is_merged or cell.columns.size() == 1000
+  } else {
+    not is_merged
   }
 }
 
