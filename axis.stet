@@ -36,16 +36,14 @@ pub data Line { path: Path, records: List<Int> }
 
 // `paths` has each record's path through all of the levels.
 pub type Axis { pub readonly levels: List<Level>, pub readonly paths: List<Path> }
-  claim every path in @paths {
-    path.size == @levels.size
-      and every depth, rank in path { 0 <= rank < @levels[depth].labels.size }
+  claim every record, path in @paths {
+    path.size == @levels.size and every depth, rank in path {
+      @levels[depth].ranks.get(record) == rank and 0 <= rank < @levels[depth].labels.size
+    }
   }
 
 pub fn Axis.new(take levels: List<Level>, record_count: Size) -> Axis {
   claim result.levels == old levels and result.paths.size == record_count
-  claim every record, path in result.paths {
-    every depth, rank in path { rank == result.levels[depth].ranks[record] }
-  }
 
   paths = List.filled_by(record_count, record => levels.map(level => level.ranks[record]))
   Axis { levels, paths }
@@ -154,9 +152,25 @@ fn Axis.sort_key(self, path: [Int]) -> Path {
 
 // Returns the text of a line's headings, from the outermost inward.
 pub fn Axis.labels(self, path: [Int]) -> List<Text> {
+  claim @are_labels_of(result, path)
+
   var labels = List.filled_by(path.size, level => @levels[level].labels[path[level]])
   if @levels.get(path.size)?.total is some(:first(label) | :last(label)) { labels.push(label) }
   labels
+}
+
+// The labels are those of each record under the path, and then a total's own.
+pub spec fn Axis.are_labels_of(self, labels: [Text], path: [Int]) -> Bool {
+  (match @levels.get(path.size)?.total {
+    some(:first(label) | :last(label)) =>
+      labels.size == path.size + 1 and labels[path.size] == label
+    else => labels.size == path.size
+  })
+    and every record in 0..@paths.size {
+      if @is_under(record, path) {
+        every depth in 0..path.size { labels[depth] == @levels[depth].label_of(record) }
+      }
+    }
 }
 
 // Whether each rank is that of a heading on its level.

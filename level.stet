@@ -18,6 +18,9 @@ pub type Level {
 }
   claim every rank in @ranks { 0 <= rank < @labels.size }
 
+// The text of the heading that a record is under.
+pub spec fn Level.label_of(self, record: Int) -> Text { @labels[@ranks[record]] }
+
 // Makes a level from the key of each record.
 pub fn Level.new<K: Ordered + Key + Shown + Copy>(
   keys: [K],
@@ -29,6 +32,10 @@ pub fn Level.new<K: Ordered + Key + Shown + Copy>(
   claim every i in 0..keys.size {
     every j in 0..keys.size { (result.ranks[i] == result.ranks[j]) == (keys[i] == keys[j]) }
   }
+
+  // A record's heading shows its own key.
+  claim every record, key in keys { result.label_of(record) == "{key}" }
+  claim result.total == old total
 
   var distinct = Set.of(keys).keys()
   match order {

@@ -25,5 +25,14 @@ pub fn values_in_each_cell(sheet: Crosstab<Int>) -> Table<List<Int>> {
     }
   }
 
+  // `rows` and `columns` are in step with `figures`, and have the labels of their own records.
+  claim result.rows.size == result.figures.size == result.layout.down.paths.size
+  claim result.columns.size == result.layout.across.paths.size
+  claim every row in result.figures { row.size == result.columns.size }
+  claim every row, path in result.layout.down.paths { down.are_labels_of(result.rows[row], path) }
+  claim every column, path in result.layout.across.paths {
+    across.are_labels_of(result.columns[column], path)
+  }
+
   sheet.tabulate(record => record, values => copy values)
 }
