@@ -30,7 +30,7 @@ Labeled<K> is Shown {
 // Some records, and the levels of headings to arrange them by. It borrows the records.
 pub type Crosstab<R> {
   internal records: [R],
-  row_titles: List<Text> = [],
+  internal readonly row_titles: List<Text> = [],
   internal readonly row_levels: List<Level> = [],
   internal readonly column_levels: List<Level> = [],
 }
@@ -112,7 +112,15 @@ fn headings_of(tree: Axis, lines: [Line], max_span: Size) -> Headings {
 // in each direction.
 internal fn axis_of(levels: [Level], record_count: Size) -> Axis {
   claim result.paths.size == record_count
-  claim if levels.is_empty() { result.levels.size == 1 } else { result.levels == levels }
+  claim if levels.is_empty() {
+    result.levels.size == 1
+      and result.levels[0].total is :omitted
+      and every record in 0..record_count {
+        result.paths[record] == result.paths[0] and result.levels[0].label_of(record) == "Total"
+      }
+  } else {
+    result.levels == levels
+  }
 
   if not levels.is_empty() { return Axis(levels, record_count) }
   Axis([Level(List.filled(record_count, "Total"), :ascending, :omitted)], record_count)

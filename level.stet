@@ -37,6 +37,18 @@ pub fn Level.new<K: Ordered + Key + Shown + Copy>(
   claim every record, key in keys { result.label_of(record) == "{key}" }
   claim result.total == old total
 
+  claim every i in 0..keys.size {
+    every j in 0..keys.size {
+      if result.ranks[i] < result.ranks[j] {
+        match order {
+          :ascending => keys[i] < keys[j]
+          :descending => keys[i] > keys[j]
+          :as_found => true
+        }
+      }
+    }
+  }
+
   var distinct = Set.of(keys).keys()
   match order {
     :ascending => distinct.sort()

@@ -2,7 +2,48 @@
 // here, and not on the generic functions, so that they aren't proved again for each type that's
 // used.
 
-import ./crosstab { Crosstab, Table, axis_of }
+import ./crosstab { Crosstab, Order, Table, Total, axis_of }
+import ./level { Level }
+
+pub data Sale { year: Int, amount: Int }
+
+// Adding a level of rows keeps the others, and gives each record the label of its own key.
+pub fn add_years_down(edit sheet: Crosstab<Sale>, title: Text, total: Total, order: Order) {
+  claim sheet.row_titles == old sheet.row_titles + [title]
+  claim sheet.column_levels == old sheet.column_levels
+  claim adds_years(old sheet.row_levels, sheet.row_levels, sheet.records, total, order)
+
+  sheet.add_rows(title, sale => sale.year, total, order)
+}
+
+pub fn add_years_across(edit sheet: Crosstab<Sale>, total: Total, order: Order) {
+  claim sheet.row_titles == old sheet.row_titles and sheet.row_levels == old sheet.row_levels
+  claim adds_years(old sheet.column_levels, sheet.column_levels, sheet.records, total, order)
+
+  sheet.add_columns(sale => sale.year, total, order)
+}
+
+spec fn adds_years(
+  before: [Level],
+  after: [Level],
+  sales: [Sale],
+  total: Total,
+  order: Order,
+) -> Bool {
+  added = after.last() else return false
+  after == before + [added]
+    and added.total == total
+    and added.ranks.size == sales.size
+    and every i, sale in sales {
+      added.label_of(i) == "{sale.year}" and every j, other in sales {
+        (added.ranks[i] == added.ranks[j]) == (sale.year == other.year) and match order {
+          :ascending => (added.ranks[i] < added.ranks[j]) == (sale.year < other.year)
+          :descending => (added.ranks[i] < added.ranks[j]) == (sale.year > other.year)
+          :as_found => true
+        }
+      }
+    }
+}
 
 // This `combine` keeps all that it's given, so the claims say exactly which values reach each cell.
 pub fn values_in_each_cell(sheet: Crosstab<Int>) -> Table<List<Int>> {
