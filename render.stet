@@ -57,7 +57,7 @@ fn Writer.title(self, cell: Cell, title: Str) -> Html {
 }
 
 fn Writer.heading(self, cell: Cell, scope: Str, label: Str) -> Html {
-  "<th id=\"{@id(cell)}\" scope=\"{scope}\" headers=\"{@headers(cell)}\" rowspan=\"{span(cell.rows.size())}\" colspan=\"{span(cell.columns.size())}\" class=\"{@class(cell)}\">{label}</th>"
+  "<th id=\"{id_of(@id_prefix, cell)}\" scope=\"{scope}\" headers=\"{@headers(cell)}\" rowspan=\"{span(cell.rows.size())}\" colspan=\"{span(cell.columns.size())}\" class=\"{@class(cell)}\">{label}</th>"
 }
 
 // The attributes below are left out where they're none.
@@ -68,7 +68,11 @@ fn Writer.headers(self, cell: Cell) -> Text? {
     headings.push(@layout.cell_at(0, level))
   }
 
-  if headings.is_empty() { none } else { headings.map(heading => @id(heading)).join(" ") }
+  if headings.is_empty() {
+    none
+  } else {
+    headings.map(heading => id_of(@id_prefix, heading)).join(" ")
+  }
 }
 
 fn Writer.class(self, cell: Cell) -> Str? {
@@ -79,4 +83,26 @@ fn span(size: Int) -> Int? {
   if size > 1 { size } else { none }
 }
 
-fn Writer.id(self, cell: Cell) -> Text { "{@id_prefix}-r{cell.rows.start}c{cell.columns.start}" }
+fn id_of(prefix: Str, cell: Cell) -> Text { "{prefix}-r{cell.rows.start}c{cell.columns.start}" }
+
+// An id tells where its cell begins, so no two of a table's cells have the same one.
+pub proof fn ids_are_distinct(prefix: Str, a: Cell, b: Cell) {
+  claim if id_of(prefix, a) == id_of(prefix, b) {
+    a.rows.start == b.rows.start and a.columns.start == b.columns.start
+  }
+
+  numbers_read_back(prefix, a.rows.start, a.columns.start)
+  numbers_read_back(prefix, b.rows.start, b.columns.start)
+}
+
+proof fn numbers_read_back(prefix: [u8], row: Size, column: Size) {
+  spec id = prefix + "-r" + decimal(row) + "c" + decimal(column)
+  spec start = prefix.size + 2
+  spec middle = id.skip(start, ascii_set("0123456789"))
+  claim start <= middle < id.size
+  claim value_of_digits(id[start..middle], 10) == row
+  claim value_of_digits(id[middle + 1..], 10) == column
+
+  number_reads_back_at(id, start, row)
+  number_reads_back_at(id, middle + 1, column)
+}
