@@ -70,6 +70,8 @@ pub fn Headings.block_at(self, line: Size, level: Size) -> Block {
 
 // Whether two lines have the same key at this level, and at every level outside it.
 fn share_heading(a: [Int], b: [Int], level: Size) -> Bool {
+  claim result == is_under_heading(b, a, level)
+
   level < a.size and level < b.size and a[..level + 1] == b[..level + 1]
 }
 
@@ -100,7 +102,7 @@ fn find_runs(paths: [Path], level: Size, max_span: Size) -> List<Span> {
 spec fn are_runs(runs: [Span], paths: [Path], level: Size) -> Bool {
   runs.size == paths.size and every line, run in runs {
     run.has(line) and run.end <= runs.size and every other in run.start..run.end {
-      runs[other] == run and (other == line or share_heading(paths[line], paths[other], level))
+      runs[other] == run and (other == line or is_under_heading(paths[other], paths[line], level))
     }
   }
 }
@@ -112,6 +114,6 @@ spec fn are_cut_to_fit(runs: [Span], paths: [Path], level: Size, max_span: Size)
       and run.size() <= max_span
       and (run.size() == max_span
         or run.end == paths.size
-        or not share_heading(paths[run.start], paths[run.end], level))
+        or not is_under_heading(paths[run.end], paths[run.start], level))
   }
 }
