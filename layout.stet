@@ -4,7 +4,7 @@
 //     --------------+----------------
 //     row headings  | figures
 
-import ./axis { is_under_heading }
+import ./axis { Path, is_under_heading }
 import ./headings { Headings, Span }
 
 // The HTML standard has browsers cut longer spans down to these, which would shift other cells.
@@ -221,6 +221,32 @@ pub proof fn column_headings_span_their_children(
   } else {
     not is_merged
   }
+}
+
+// A cell's role says which title, label or figure it shows. That's the right one for every place
+// that the cell covers.
+pub proof fn roles_match_places(layout: Layout, row: Size, column: Size) {
+  require row < layout.height(), column < layout.width()
+
+  spec row_line = row - layout.head_height()
+  spec column_line = column - layout.stub_width()
+
+  claim match layout.role_of(layout.cell_at(row, column)) {
+    :title(level) => row_line < 0 and column_line < 0 and level == column
+    :row_heading(line, level) =>
+      column_line < 0 and is_label_for(layout.down.paths, line, level, row_line, column)
+    :column_heading(line, level) =>
+      row_line < 0 and is_label_for(layout.across.paths, line, level, column_line, row)
+    :figure(down, across) => down == row_line and across == column_line
+  }
+}
+
+// Whether a line's label at a level is the one for a place among the headings. A total's label also
+// stands for the levels inside its own.
+spec fn is_label_for(paths: [Path], line: Int, level: Int, at_line: Int, at_level: Int) -> Bool {
+  0 <= line <= at_line < paths.size
+    and level == min(at_level, paths[at_line].size)
+    and (line == at_line or is_under_heading(paths[at_line], paths[line], level))
 }
 
 // Every place that a cell covers leads back to that cell.
