@@ -142,6 +142,21 @@ pub fn Layout.headings_of(self, cell: Cell) -> List<Cell> {
       }
   }
 
+  // A heading has every heading that's outside it on its own side, and no other.
+  claim if row_at < @head_height() and column_at >= @stub_width() {
+    (every above in 0..row_at { result.has(@cell_at(above, column_at)) })
+      and every heading in result {
+        heading.rows.start < row_at and heading == @cell_at(heading.rows.start, column_at)
+      }
+  }
+
+  claim if row_at >= @head_height() and column_at < @stub_width() {
+    (every left in 0..column_at { result.has(@cell_at(row_at, left)) })
+      and every heading in result {
+        heading.columns.start < column_at and heading == @cell_at(row_at, heading.columns.start)
+      }
+  }
+
   row = cell.rows.start
   column = cell.columns.start
   var found = List<Cell>()
