@@ -134,6 +134,9 @@ pub fn Axis.lines(self) -> List<Line> {
 
   claim result.all_distinct(line => line.path)
   claim are_grouped(result.map(line => line.path))
+  claim every later in 0..result.size {
+    every earlier in 0..later { @may_precede(result[earlier].path, result[later].path) }
+  }
 
   records = List.filled_by(@paths.size, record => record)
   prove records == all
@@ -141,7 +144,27 @@ pub fn Axis.lines(self) -> List<Line> {
   proof sort_keys_are_ordered(self, lines)
   lines.sort_by(line => @sort_key(line.path))
   proof sorting_groups_paths(self, lines.map(line => line.path))
+  prove every later in 0..lines.size {
+    every earlier in 0..later { @may_precede(lines[earlier].path, lines[later].path) }
+  } by {
+    sorting_places_totals(self, lines[earlier].path, lines[later].path)
+  }
+
   lines
+}
+
+// Under one parent, headings go by rank, and a total goes at the end that was asked for.
+spec fn Axis.may_precede(self, a: [Int], b: [Int]) -> Bool {
+  every depth, level in @levels {
+    if depth <= a.size and depth <= b.size and a[..depth] == b[..depth] {
+      match (a.get(depth), b.get(depth)) {
+        (some(a_rank), some(b_rank)) => a_rank <= b_rank
+        (none, some(_)) => level.total is :first(_)
+        (some(_), none) => level.total is not :first(_)
+        (none, none) => true
+      }
+    }
+  }
 }
 
 // A total is sorted as if it had a rank before or after all of its level's.

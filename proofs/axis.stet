@@ -1,4 +1,4 @@
-// Why sorting the lines puts those under one heading next to each other.
+// Why sorting the lines puts those under one heading next to each other, and in order.
 
 part of axis
 
@@ -36,6 +36,11 @@ proof fn path_between(axis: Axis, first: Path, between: Path, last: Path, level:
 proof fn key_between(first: Path, between: Path, last: Path, level: Int) {
   require not between < first, not last < between
   claim if is_under_heading(last, first, level) { is_under_heading(between, first, level) }
+}
+
+proof fn sorting_places_totals(axis: Axis, a: Path, b: Path) {
+  require axis.is_path(a), axis.is_path(b), not axis.sort_key(b) < axis.sort_key(a)
+  claim axis.may_precede(a, b)
 }
 
 // A sort promises an order only if its comparison is a valid one.
