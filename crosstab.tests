@@ -46,6 +46,15 @@ test "a labeled key is sorted by its key, and shown as its label" {
   expect sums_of(sheet).columns == [["Winter"], ["Spring"], ["Autumn"]]
 }
 
+test "labeled keys are the same only if both their keys and their labels are" {
+  var sheet = Crosstab(sales)
+  sheet.add_rows("", sale => Labeled { key: sale.year, label: "Year" })
+  sheet.add_columns(sale => Labeled { key: 1, label: sale.region })
+  sums = sums_of(sheet)
+  expect sums.rows == [["Year"], ["Year"]] and sums.columns == [["North"], ["South"]]
+  expect sums.figures == [[90, none], [0, 70]]
+}
+
 test "a key that reads like the total isn't mistaken for it" {
   var sheet = Crosstab(sales)
   sheet.add_rows("Region", sale => sale.region, total: :first("North"))
@@ -67,6 +76,20 @@ test "a failure in the caller's function is passed on, and adds no level" {
     sale => sale.amount,
     amounts => if amounts.size < 2 { 0 } else { fail Refused {} },
   ) fails Refused {}
+}
+
+fn amount_or_refuse(amount: Int) -> Int {
+  if amount > 0 { amount } else { fail Refused {} }
+}
+
+test "a failure in a column's key, a value or a format is passed on too" {
+  var sheet = Crosstab(sales)
+  expect sheet.add_columns(sale => amount_or_refuse(sale.amount)) fails Refused {}
+  expect sums_of(sheet).columns == [["Total"]]
+  expect sheet.tabulate(sale => amount_or_refuse(sale.amount), all => all.sum()) fails Refused {}
+
+  sums = sums_of(by_place_and_year(sales))
+  expect sums.html("t", sum => "{amount_or_refuse(sum)}") fails Refused {}
 }
 
 fn markup_of(sheet: Crosstab<Sale>) -> Text { sums_of(sheet).html("t", sum => "{sum}").into_text() }
@@ -144,4 +167,18 @@ test "combine and format are called once for each cell that has records, and for
   })
 
   expect sizes == [1, 2, 1, 3, 1, 1, 1, 3, 2] and formatted == sizes.size
+}
+
+test "each key and value is asked for once for each record" {
+  var down = List<Int>(), across = List<Int>(), values = List<Int>()
+  var sheet = Crosstab(sales)
+  sheet.add_rows("Year", sale => noted_year(edit down, sale), total: :last("All"))
+  sheet.add_columns(sale => noted_year(edit across, sale), total: :last("All"))
+  _ = sheet.tabulate(sale => noted_year(edit values, sale), years => years.size)
+  expect down == [70, 10, 20, 60, 0] and across == down and values == down
+}
+
+fn noted_year(edit amounts: List<Int>, sale: Sale) -> Int {
+  amounts.push(sale.amount)
+  sale.year
 }
