@@ -161,11 +161,23 @@ pub fn Layout.headings_of(self, cell: Cell) -> List<Cell> {
   column = cell.columns.start
   var found = List<Cell>()
   if row >= @head_height() {
-    for left in 0..min(column, @stub_width()) { found.push_unique(@cell_at(row, left)) }
+    for left in 0..min(column, @stub_width()) {
+      // The headings so far are all there.
+      invariant every done in 0..left { found.has(@cell_at(row, done)) }
+
+      found.push_unique(@cell_at(row, left))
+    }
   }
 
   if column >= @stub_width() {
-    for above in 0..min(row, @head_height()) { found.push_unique(@cell_at(above, column)) }
+    spec beside = found
+    for above in 0..min(row, @head_height()) {
+      // Those to the left stay, and the ones above so far are all there.
+      invariant beside.is_prefix_of(found)
+        and every done in 0..above { found.has(@cell_at(done, column)) }
+
+      found.push_unique(@cell_at(above, column))
+    }
   }
 
   found
