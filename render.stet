@@ -90,19 +90,4 @@ pub proof fn ids_are_distinct(prefix: Str, a: Cell, b: Cell) {
   claim if id_of(prefix, a) == id_of(prefix, b) {
     a.rows.start == b.rows.start and a.columns.start == b.columns.start
   }
-
-  numbers_read_back(prefix, a.rows.start, a.columns.start)
-  numbers_read_back(prefix, b.rows.start, b.columns.start)
-}
-
-proof fn numbers_read_back(prefix: [u8], row: Size, column: Size) {
-  spec id = prefix + "-r" + decimal(row) + "c" + decimal(column)
-  spec start = prefix.size + 2
-  spec middle = id.skip(start, ascii_set("0123456789"))
-  claim start <= middle < id.size
-  claim value_of_digits(id[start..middle], 10) == row
-  claim value_of_digits(id[middle + 1..], 10) == column
-
-  number_reads_back_at(id, start, row)
-  number_reads_back_at(id, middle + 1, column)
 }
