@@ -9,9 +9,12 @@
 2. Every figure, subtotals included, is combined from exactly the records under its headings, each once, and never from other figures.
 3. A combination with no records is shown as empty, and never as zero.
 4. Every record is in the table, and no heading is shown that has no records under it.
-5. A merged heading spans its own children, and nothing else.
+5. A merged heading spans all of its own children, in pieces only if rule 8 requires it, and nothing else.
 6. Each data cell names exactly the headings to its left and above it.
 7. Nothing in my data can become markup.
+8. No cell spans more than 1,000 columns or 65,534 rows.
+9. A heading shows its own key's label, and a table's `rows` and `columns` are in step with its `figures`.
+10. No id is used twice in a table, and every id that a cell names is there.
 
 ## Other rules
 - A side with no levels has the single heading "Total". To word it yourself, add a level with a constant key.

@@ -64,16 +64,36 @@ demo/main.stet prints a whole page, with styles. Build it with `stet build demo/
 - If one of your functions fails, the call fails in the same way.
 
 ## What's proved
-- Counting spans, the cells of the layout cover every place in every row, with no overlaps, and each row lists its cells from left to right.
-- A level groups two records together exactly if their keys are equal.
+Of the rows, columns and figures:
+- A level groups two records together exactly if their keys are equal, and each heading's label is its own key's text. Adding a level leaves the others as they were.
 - There's one row or column for each combination of headings that has records, and for each requested total that has records. There are no others.
+- Those under one heading are next to each other. They're in ascending or descending order if you asked for that, and a total is at the end that you asked for.
 - Each figure, totals included, is combined from exactly the records under its row and its column, each once and in order. There's no figure exactly if there are no such records.
-- A merged heading covers only rows or columns that have its key and its parents' keys.
-- In the layout, a data cell's headings are exactly those to its left and above it.
+- `table.rows` and `table.columns` are in step with `table.figures`. Each has its own records' labels, and then a total's label if it's a total.
 
-The proofs cover calls that return. The one about keys is checked for the key types that this project uses, and the one about figures for Int records with a `combine` that keeps all it's given (proved.stet).
+Of the layout that the markup is written from:
+- Counting spans, its cells cover every place in every row, with no overlaps, and each row lists its cells from left to right.
+- No cell spans more than 1,000 columns or 65,534 rows, which is where a browser would cut it.
+- A heading spans all of its children and nothing else. It's split only after a piece that has reached that limit.
+- Each cell points to the title, label or figure of the places that it covers.
+- A data cell's headings are exactly those to its left and above it. A heading's are exactly those that it's nested in.
+- Cells that begin in different places get different ids.
+
+Where the proofs stop:
+- They cover calls that return, and don't show that a call can't panic.
+- The ones about keys hold for the key types that this project uses: integers, text and `Labeled<Int>`.
+- The ones about `add_rows` and `add_columns` are for one key function, which reads an Int field. Those about a `Table`'s rows, columns and figures are for Int records, each its own value, with a `combine` that keeps all it's given. Both are in proved.stet. Other types run the same code.
+- None is about the text of the HTML.
 
 ## What's only tested
-Writing the layout as HTML is only tested, including the spans, ids, `headers`, escaping and empty cells as they appear in the markup. So are passing your key functions' answers to the levels, the order and labels of headings, and that a heading spans *all* its children. tests/model.tests reads the markup of generated tables back as a browser would place it, and compares it with a slow model. No real browser or screen reader is involved. test/large.stet runs a million records into 70,000 rows, in about 1.5 seconds and 270 MB.
+Writing the layout as HTML is only tested. That covers the elements, the caption, the titles, escaping, empty cells, and the spans, ids, `scope`, `headers` and classes as they appear in the markup. So are the `:as_found` order, the order in which a cell names its headings, that a row heading names its title, how often your functions are called, and passing on their failures.
 
-It's checked at run time that there are at most 1,000 levels of rows and 65,534 of columns, which is as many as a cell can span.
+The tests in tests/ read the markup back as a browser would place it. No real browser or screen reader is involved.
+- model.tests compares generated tables with a slow model.
+- limits.tests has tables that pass HTML's limits on spans, and tries the limits on levels.
+- text.tests puts generated text everywhere that yours can go.
+
+test/large.stet runs a million records into 70,000 rows, in about 1.5 seconds and 280 MB.
+
+## What's checked at run time
+There can be at most 1,000 levels of rows and 65,534 of columns, which is as many as a cell can span. Adding one more panics. The proof about the limits on spans rests on that check.
