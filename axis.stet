@@ -132,6 +132,7 @@ pub fn Axis.lines(self) -> List<Line> {
     }
   }
 
+  claim result.is_empty() == @paths.is_empty()
   claim result.all_distinct(line => line.path)
   claim are_grouped(result.map(line => line.path))
   claim every later in 0..result.size {

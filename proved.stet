@@ -54,6 +54,10 @@ pub fn values_in_each_cell(sheet: Crosstab<Int>) -> Table<List<Int>> {
   claim result.layout.down.paths == down.lines().map(line => line.path)
   claim result.layout.across.paths == across.lines().map(line => line.path)
 
+  // Each level has a column or a row for its headings, so the layout leaves none of them out.
+  claim result.layout.stub_width() == down.levels.size
+  claim if not sheet.records.is_empty() { result.layout.head_height() == across.levels.size }
+
   // Each figure comes from just the records that are under both its row and its column, and is none
   // exactly if there aren't any.
   claim every row, row_path in result.layout.down.paths {
