@@ -43,13 +43,17 @@ pub fn Level.new<K: Ordered + Key + Shown + Copy>(
         match order {
           :ascending => keys[i] < keys[j]
           :descending => keys[i] > keys[j]
-          :as_found => true
+          :as_found => is_found_before(keys, keys[i], keys[j])
         }
       }
     }
   }
 
   var distinct = Set.of(keys).keys()
+  prove every later, key in distinct {
+    every earlier in 0..later { is_found_before(keys, distinct[earlier], key) }
+  }
+
   match order {
     :ascending => distinct.sort()
     :descending => distinct.sort_with((a, b) => a > b)
@@ -64,4 +68,9 @@ pub fn Level.new<K: Ordered + Key + Shown + Copy>(
   }
 
   Level { labels: distinct.map(key => "{key}"), ranks: keys.map(key => rank_of[key]), total }
+}
+
+// Whether the key `a` first appears before `b` does.
+pub spec fn is_found_before<K: Equal>(keys: [K], a: K, b: K) -> Bool {
+  (keys.find(a) else -1) < (keys.find(b) else -1)
 }

@@ -3,7 +3,7 @@
 // used.
 
 import ./crosstab { Crosstab, Order, Table, Total, axis_of }
-import ./level { Level }
+import ./level { Level, is_found_before }
 
 pub data Sale { year: Int, amount: Int }
 
@@ -31,6 +31,7 @@ spec fn adds_years(
   order: Order,
 ) -> Bool {
   added = after.last() else return false
+  years = sales.map(sale => sale.year)
   after == before + [added]
     and added.total == total
     and added.ranks.size == sales.size
@@ -39,7 +40,8 @@ spec fn adds_years(
         (added.ranks[i] == added.ranks[j]) == (sale.year == other.year) and match order {
           :ascending => (added.ranks[i] < added.ranks[j]) == (sale.year < other.year)
           :descending => (added.ranks[i] < added.ranks[j]) == (sale.year > other.year)
-          :as_found => true
+          :as_found =>
+            (added.ranks[i] < added.ranks[j]) == is_found_before(years, sale.year, other.year)
         }
       }
     }
