@@ -157,6 +157,9 @@ pub fn Layout.headings_of(self, cell: Cell) -> List<Cell> {
       }
   }
 
+  // None is named twice, though a total's heading covers several places in a row or a column.
+  claim result.all_distinct(heading => heading)
+
   row = cell.rows.start
   column = cell.columns.start
   var found = List<Cell>()
