@@ -22,7 +22,7 @@
 - `:as_found` goes by where a key first appears among all the records, so a level has the same order under every parent.
 - Headings are told apart by their keys, and not their text. A key that reads "Total" isn't a total. Two `Labeled` keys are the same only if both their key and their label are.
 - A data cell names its row headings and then its column headings, each from the outermost inward. A heading names the headings that it's nested in, and a row heading also names its level's title.
-- Where a long heading is repeated in pieces, a cell names the piece that's in its own row or column.
+- Where a long heading is repeated in pieces, a cell names the piece that's in its own row or column. An inner heading that lies across the cut stays whole, and names the piece where it begins.
 - A blank title gives a plain corner cell, and not a heading.
 - Any text will do as an id prefix. Spaces and other awkward characters in it are percent-encoded.
 - An empty caption is left out.

@@ -37,6 +37,22 @@ test "a heading too tall for a browser is repeated, and each cell names the piec
   }
 }
 
+test "a heading that lies across a cut in its parent stays whole, and names the first piece" {
+  numbers = List.filled_by(1008, number => number)
+  var sheet = Crosstab(numbers)
+  sheet.add_columns(_ => "wide")
+  sheet.add_columns(number => number / 12)
+  sheet.add_columns(number => number % 12)
+  grid = shown(sheet)
+  last_dozen = grid.at(1, 997)
+  expect last_dozen.text == "83" and last_dozen.width == 12
+  expect grid.at(0, 1000) != grid.at(0, 1001) and last_dozen.names([grid.at(0, 1000)])
+  for x in 997..=1008 {
+    expect grid.at(2, x).names([grid.at(0, x), last_dozen])
+    expect grid.at(3, x).names([grid.at(3, 0), grid.at(0, x), last_dozen, grid.at(2, x)])
+  }
+}
+
 const one_record: List<Int> = [7]
 
 // The outermost level of each side has a total, whose heading spans all of that side's levels.
