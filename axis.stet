@@ -141,6 +141,10 @@ pub fn Axis.lines(self) -> List<Line> {
 
   records = List.filled_by(@paths.size, record => record)
   prove records == all
+
+  // The first record is under its own path, so there's a line if there's a record.
+  prove if not @paths.is_empty() { @under(all, @paths[0]).has(0) }
+
   var lines = @group(records).map((path, records_under) => Line { path, records: records_under })
   proof sort_keys_are_ordered(self, lines)
   lines.sort_by(line => @sort_key(line.path))
