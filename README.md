@@ -60,40 +60,44 @@ demo/main.stet prints a whole page, with styles. Build it with `stet build demo/
 - **Keys** can be text, integers, decimals, dates, or anything else that can be ordered, printed and used in a Map. `Labeled { key, label }` sorts by one thing and shows another.
 - **`order`** is `:ascending` (the default), `:descending` or `:as_found`. Text is ordered by its bytes.
 - **`total`** is `:omitted` (the default), `:first(label)` or `:last(label)`. It adds a heading that stands for all the others on its level. On the outermost level that's the grand total, and on an inner level it's a subtotal for each parent.
-- **Styles** can use the class `crosstab` on the table, and `total` on totals and their headings. A cell with no records matches `td:empty`.
+- **Styles** can use the class `crosstab` on the table, and `total` on totals and their headings. A cell with no records matches `tbody td:empty`. Without `tbody`, so does a corner that has no title.
 - If one of your functions fails, the call fails in the same way.
 
 ## What's proved
 Of the rows, columns and figures:
 - A level groups two records together exactly if their keys are equal, and each heading's label is its own key's text. Adding a level leaves the others as they were.
 - There's one row or column for each combination of headings that has records, and for each requested total that has records. There are no others.
-- Those under one heading are next to each other. They're in ascending or descending order if you asked for that, and a total is at the end that you asked for.
+- Those under one heading are next to each other. They're in the order that you asked for, and a total is at the end that you asked for.
 - Each figure, totals included, is combined from exactly the records under its row and its column, each once and in order. There's no figure exactly if there are no such records.
 - `table.rows` and `table.columns` are in step with `table.figures`. Each has its own records' labels, and then a total's label if it's a total.
 
 Of the layout that the markup is written from:
+- If there are any records, it has one column of headings for each level of rows, and one row for each level of columns.
 - Counting spans, its cells cover every place in every row, with no overlaps, and each row lists its cells from left to right.
 - No cell spans more than 1,000 columns or 65,534 rows, which is where a browser would cut it.
 - A heading spans all of its children and nothing else. It's split only after a piece that has reached that limit.
 - Each cell points to the title, label or figure of the places that it covers.
-- A data cell's headings are exactly those to its left and above it. A heading's are exactly those that it's nested in.
+- A data cell's headings are exactly those to its left and above it. A heading's are exactly those that it's nested in, or the piece where it begins if one is split. None is named twice.
 - Cells that begin in different places get different ids.
 
 Where the proofs stop:
 - They cover calls that return, and don't show that a call can't panic.
 - The ones about keys hold for the key types that this project uses: integers, text and `Labeled<Int>`.
-- The ones about `add_rows` and `add_columns` are for one key function, which reads an Int field. Those about a `Table`'s rows, columns and figures are for Int records, each its own value, with a `combine` that keeps all it's given. Both are in proved.stet. Other types run the same code.
+- The ones about `add_rows` and `add_columns` are for one key function, which reads an Int field. Those about a `Table`'s rows, columns, figures and number of levels are for Int records, each its own value, with a `combine` that keeps all it's given. Both are in proved.stet. Other types run the same code.
 - None is about the text of the HTML.
 
 ## What's only tested
-Writing the layout as HTML is only tested. That covers the elements, the caption, the titles, escaping, empty cells, and the spans, ids, `scope`, `headers` and classes as they appear in the markup. So are the `:as_found` order, the order in which a cell names its headings, that a row heading names its title, how often your functions are called, and passing on their failures.
+Writing the layout as HTML is only tested. That covers the elements, the caption, the titles, escaping, empty cells, and the spans, ids, `scope`, `headers` and classes as they appear in the markup. So are showing a `Labeled` key as its label, the order in which a cell names its headings, that a row heading names its title, how often your functions are called, and passing on their failures.
 
 The tests in tests/ read the markup back as a browser would place it. No real browser or screen reader is involved.
 - model.tests compares generated tables with a slow model.
 - limits.tests has tables that pass HTML's limits on spans, and tries the limits on levels.
 - text.tests puts generated text everywhere that yours can go.
+- types.tests has dates and decimals as keys, and figures that are optional.
 
-test/large.stet runs a million records into 70,000 rows, in about 1.5 seconds and 280 MB.
+test/large.stet runs a million records into 70,000 rows, in about 1.5 seconds and 280 MB. test/importer.sh adds the package to a new project, and proves a user's own claims about a table.
 
 ## What's checked at run time
 There can be at most 1,000 levels of rows and 65,534 of columns, which is as many as a cell can span. Adding one more panics. The proof about the limits on spans rests on that check.
+
+Long before that, `html` gets slow, since each heading names all those outside it. With one record, 1,000 levels of columns take under 0.1 seconds and make 4 MB of markup, and 4,000 take 4 seconds and make 76 MB.
