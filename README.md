@@ -60,6 +60,7 @@ demo/main.stet prints a whole page, with styles. Build it with `stet build demo/
 - **Keys** can be text, integers, decimals, dates, or anything else that can be ordered, printed and used in a Map. `Labeled { key, label }` sorts by one thing and shows another.
 - **`order`** is `:ascending` (the default), `:descending` or `:as_found`. Text is ordered by its bytes.
 - **`total`** is `:omitted` (the default), `:first(label)` or `:last(label)`. It adds a heading that stands for all the others on its level. On the outermost level that's the grand total, and on an inner level it's a subtotal for each parent.
+- **A NUL** in a heading, title, caption or figure is written as U+FFFD, since a browser would drop it. `table.rows` and `table.columns` keep the labels as you gave them.
 - **Styles** can use the class `crosstab` on the table, and `total` on totals and their headings. A cell with no records matches `tbody td:empty`. Without `tbody`, so does a corner that has no title.
 - If one of your functions fails, the call fails in the same way.
 

@@ -1,4 +1,5 @@
-// Writes a layout as HTML. All text goes through Html literals, which escape it.
+// Writes a layout as HTML. All text goes through Html literals, which escape it. They let a NUL
+// through, so it goes through `without_nuls` first.
 
 import markup
 import ./layout { Cell, Layout }
@@ -20,7 +21,7 @@ pub fn html(layout: Layout, contents: Contents, id_prefix: Str) -> Html {
   caption: Html = if contents.caption.is_empty() {
     ""
   } else {
-    "<caption>{contents.caption}</caption>\n"
+    "<caption>{without_nuls(contents.caption)}</caption>\n"
   }
 
   head = writer.rows(0, layout.head_height())
@@ -44,7 +45,7 @@ fn Writer.cell(self, cell: Cell) -> Html {
     :row_heading(line, level) => @heading(cell, "row", @contents.rows[line][level])
     :column_heading(line, level) => @heading(cell, "col", @contents.columns[line][level])
     :figure(row, column) => {
-      text = @contents.figures[row][column] else ""
+      text = without_nuls(@contents.figures[row][column] else "")
       "<td headers=\"{@headers(cell)}\" class=\"{@class(cell)}\">{text}</td>"
     }
   }
@@ -57,8 +58,12 @@ fn Writer.title(self, cell: Cell, title: Str) -> Html {
 }
 
 fn Writer.heading(self, cell: Cell, scope: Str, label: Str) -> Html {
-  "<th id=\"{id_of(@id_prefix, cell)}\" scope=\"{scope}\" headers=\"{@headers(cell)}\" rowspan=\"{span(cell.rows.size())}\" colspan=\"{span(cell.columns.size())}\" class=\"{@class(cell)}\">{label}</th>"
+  text = without_nuls(label)
+  "<th id=\"{id_of(@id_prefix, cell)}\" scope=\"{scope}\" headers=\"{@headers(cell)}\" rowspan=\"{span(cell.rows.size())}\" colspan=\"{span(cell.columns.size())}\" class=\"{@class(cell)}\">{text}</th>"
 }
+
+// A browser drops a NUL, so texts that differ only by one would look the same.
+fn without_nuls(text: Str) -> Text { text.replace("\x00", "\u{fffd}") }
 
 // The attributes below are left out where they're none.
 

@@ -1,6 +1,7 @@
 // Reads a table's markup back, and places its cells as the HTML standard says a browser does. It
 // fails the test if cells overlap, leave a gap or reach out of their row group, if an id is
-// repeated or missing, or if there's an element or a text where a table can't have one.
+// repeated or missing, if there's a NUL, or if there's an element or a text where a table can't
+// have one.
 
 import html
 
@@ -63,6 +64,7 @@ fn read_outline(source: Str) -> Text? {
 }
 
 pub fn read_table(source: Str) -> Grid {
+  expect not source.bytes.has(0)
   caption = read_outline(source)
   var cells = List<Cell>(), covered = Map<(Int, Int), Int>()
   var row = 0, column = 0, head_height = 0, is_in_cell = false

@@ -15,7 +15,7 @@ fn with_text_everywhere(text: Str) -> Grid {
 
 fn check_reads_back(text: Str) {
   grid = with_text_everywhere(text)
-  shown = text.replace("\x00", "")  // HTML has no way to write a NUL, and a browser drops one.
+  shown = text.split(0).list().join("\u{fffd}")
   expect grid.caption == if text.is_empty() { none } else { some(shown) }
   expect grid.cells[0].text == if text.is_blank() { "" } else { shown }
   expect grid.cells[1..].map(cell => cell.text) == List.filled(8, shown)
@@ -33,6 +33,19 @@ test "text that looks like markup reads back as it was given" {
   )
 }
 
-test "a NUL is lost, but not the text around it" { check_reads_back(each("\x00", "<\x00b>")) }
+test "each NUL reads back as one U+FFFD" {
+  check_reads_back(each("\x00", "<\x00b>", "\x00\x00", " \x00 ", "\x00é\u{fffd}\x01\x00"))
+}
+
+test "a NUL makes no element, and is percent-encoded in an id" {
+  records = [1]
+  var sheet = Crosstab(records)
+  sheet.add_rows("<\x00b>", number => number)
+  counts = sheet.tabulate(_ => 1, ones => ones.size)
+  grid = read_table(counts.html("s\x00", _ => "<\x00b>", caption: "<\x00b>").text())
+  expect grid.caption == "<\u{fffd}b>"
+  expect grid.cells.map(cell => cell.text) == ["<\u{fffd}b>", "Total", "1", "<\u{fffd}b>"]
+  expect grid.cells.filter_map(cell => cell.id) == ["s%00-r0c0", "s%00-r0c1", "s%00-r1c0"]
+}
 
 test "any text reads back as it was given" (text: Text) { check_reads_back(text) }
