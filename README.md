@@ -55,12 +55,13 @@ demo/main.stet prints a whole page, with styles. Build it with `stet build demo/
 | `add_columns(key, total:, order:)` | Adds a level of headings across the top. |
 | `tabulate(value, combine)` | Returns a `Table`. Each cell that has records gets `combine` of their values, in the records' order. Totals do too, so a mean, a median or a count of distinct values comes out right. |
 | `table.html(id_prefix, format, caption:)` | Returns the `<table>` as an `Html`, with all text escaped. Give each table on a page its own `id_prefix`. |
-| `table.rows`, `columns`, `figures` | Hold the labels and the figures, for other uses. `figures[row][column]` is none where there are no records. |
+| `table.rows`, `columns`, `figures` | Hold the labels, just as you gave them, and the figures, for other uses. `figures[row][column]` is none where there are no records. |
 
 - **Keys** can be text, integers, decimals, dates, or anything else that can be ordered, printed and used in a Map. `Labeled { key, label }` sorts by one thing and shows another.
 - **`order`** is `:ascending` (the default), `:descending` or `:as_found`. Text is ordered by its bytes.
 - **`total`** is `:omitted` (the default), `:first(label)` or `:last(label)`. It adds a heading that stands for all the others on its level. On the outermost level that's the grand total, and on an inner level it's a subtotal for each parent.
-- **A NUL** in a heading, title, caption or figure is written as U+FFFD, since a browser would drop it. `table.rows` and `table.columns` keep the labels as you gave them.
+- **A blank label**, one that's empty or only whitespace, reads `(blank)` in the markup, or `Total` if it's a total's. Headings are still grouped and ordered by their keys.
+- **A NUL** in a heading, title, caption or figure is written as U+FFFD, since a browser would drop it.
 - **Styles** can use the class `crosstab` on the table, and `total` on totals and their headings. A cell with no records matches `tbody td:empty`. Without `tbody`, so does a corner that has no title.
 - If one of your functions fails, the call fails in the same way.
 

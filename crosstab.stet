@@ -126,8 +126,8 @@ internal fn axis_of(levels: [Level], record_count: Size) -> Axis {
   Axis([Level(List.filled(record_count, "Total"), :ascending, :omitted)], record_count)
 }
 
-// `rows` and `columns` have the labels of each one's headings, from the outermost inward.
-// `figures[row][column]` is none where there are no records.
+// `rows` and `columns` have the labels of each one's headings, from the outermost inward, just as
+// they were given. `figures[row][column]` is none where there are no records.
 pub type Table<F: Owned> {
   pub readonly rows: List<List<Text>>,
   pub readonly columns: List<List<Text>>,
@@ -138,7 +138,7 @@ pub type Table<F: Owned> {
 
 // Returns a <table> element. `format` gives the text of each figure, and isn't called for a cell
 // that has no records. The headings' ids begin with `id_prefix`, so give each table on a page its
-// own.
+// own. A blank label reads "(blank)", or "Total" if it's a total's, and a NUL is written as U+FFFD.
 pub fn Table.html<F: Owned, E>(
   self,
   id_prefix: Str,

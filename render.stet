@@ -58,8 +58,15 @@ fn Writer.title(self, cell: Cell, title: Str) -> Html {
 }
 
 fn Writer.heading(self, cell: Cell, scope: Str, label: Str) -> Html {
-  text = without_nuls(label)
+  text = heading_text(label, @layout.is_total(cell))
   "<th id=\"{id_of(@id_prefix, cell)}\" scope=\"{scope}\" headers=\"{@headers(cell)}\" rowspan=\"{span(cell.rows.size())}\" colspan=\"{span(cell.columns.size())}\" class=\"{@class(cell)}\">{text}</th>"
+}
+
+// A screen reader has nothing to say for a blank heading, so its figures would sound like those of
+// its parent. A total has a stand-in of its own, so that it isn't taken for a missing value.
+fn heading_text(label: Str, is_total: Bool) -> Text {
+  if not label.is_blank() { return without_nuls(label) }
+  if is_total { "Total" } else { "(blank)" }
 }
 
 // A browser drops a NUL, so texts that differ only by one would look the same.

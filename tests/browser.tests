@@ -1,7 +1,7 @@
 // Reads a table's markup back, and places its cells as the HTML standard says a browser does. It
 // fails the test if cells overlap, leave a gap or reach out of their row group, if an id is
-// repeated or missing, if there's a NUL, or if there's an element or a text where a table can't
-// have one.
+// repeated or missing, if there's a NUL or a blank heading, or if there's an element or a text
+// where a table can't have one.
 
 import html
 
@@ -100,6 +100,7 @@ pub fn read_table(source: Str) -> Grid {
 
   width = cells.map(cell => cell.column + cell.width).max() else 0
   expect covered.size == row * width
+  expect not cells.any(cell => cell.is_heading and cell.text.is_blank())
   check_ids(cells)
   places = List.filled_by(row, y => List.filled_by(width, x => covered[(y, x)]))
   Grid { caption, cells, places, head_height }

@@ -1,6 +1,6 @@
 // Checks that every heading has something to read, and that nothing else changes for it.
 
-import crosstab { Crosstab, Table }
+import crosstab { Crosstab, Labeled, Table }
 import ./browser { Grid, read_table }
 
 data Sale { city: Text, amount: Int }
@@ -28,4 +28,67 @@ test "keys that differ only by a NUL look different, and keep it in the table's 
   sums = sums_of(sheet)
   expect body_of(shown(sums)) == [["\u{fffd}", "4"], ["Oslo", "1"], ["Oslo\u{fffd}", "2"]]
   expect sums.rows == [["\x00"], ["Oslo"], ["Oslo\x00"]]
+}
+
+test "a sale with no city doesn't sound like the figure for its whole region" {
+  sales: List<Sale> = [Sale { city: "Oslo", amount: 1200 }, Sale { city: "", amount: 50 }]
+  var sheet = Crosstab(sales)
+  sheet.add_rows("Region", _ => "North")
+  sheet.add_rows("City", sale => sale.city, total: :last("Subtotal"))
+  sheet.add_columns(_ => 2026)
+  sums = sums_of(sheet)
+  grid = shown(sums)
+  expect body_of(grid)
+    == [["North", "(blank)", "50"], ["North", "Oslo", "1200"], ["North", "Subtotal", "1250"]]
+  expect grid.at(0, 2).text == "2026"
+  expect grid.at(1, 2).names([grid.at(1, 0), grid.at(1, 1), grid.at(0, 2)])
+  expect sums.rows[0] == ["North", ""]
+}
+
+test "headings that read alike are still ordered and told apart by their keys" {
+  sales: List<Sale> = [
+    Sale { city: "Oslo", amount: 1 },
+    Sale { city: "(blank)", amount: 2 },
+    Sale { city: "#1", amount: 4 },
+    Sale { city: "  ", amount: 8 },
+    Sale { city: "", amount: 16 },
+  ]
+
+  var sheet = Crosstab(sales)
+  sheet.add_columns(sale => sale.city)
+  sums = sums_of(sheet)
+  grid = shown(sums)
+  headings = grid.cells.filter(cell => cell.scope == "col")
+  expect headings.map(cell => cell.text) == ["(blank)", "(blank)", "#1", "(blank)", "Oslo"]
+  expect Set.of(headings.filter_map(cell => cell.id)).size == 5
+  expect body_of(grid) == [["Total", "16", "8", "4", "2", "1"]]
+  expect sums.columns == [[""], ["  "], ["#1"], ["(blank)"], ["Oslo"]]
+}
+
+test "a labeled key's blank label gets a stand-in, and other labels aren't trimmed" {
+  sales: List<(Labeled<Int>, Sale)> = [
+    (Labeled { key: 1, label: "Q1" }, Sale { city: "Oslo", amount: 5 }),
+    (Labeled { key: 2, label: "\t" }, Sale { city: "Oslo", amount: 6 }),
+    (Labeled { key: 2, label: "\t" }, Sale { city: " Rome ", amount: 7 }),
+  ]
+
+  var sheet = Crosstab(sales)
+  sheet.add_rows("Quarter", ((quarter, _)) => quarter)
+  sheet.add_rows("City", ((_, sale)) => sale.city)
+  grid = shown(sheet.tabulate(((_, sale)) => sale.amount, amounts => amounts.sum()))
+  expect body_of(grid)
+    == [["Q1", "Oslo", "5"], ["(blank)", " Rome ", "7"], ["(blank)", "Oslo", "6"]]
+  expect grid.at(2, 0).height == 2
+}
+
+test "a total with a blank label isn't taken for the missing value" {
+  sales: List<Sale> = [Sale { city: "", amount: 3 }, Sale { city: "Oslo", amount: 4 }]
+  var sheet = Crosstab(sales)
+  sheet.add_rows("", sale => sale.city, total: :last(""))
+  sums = sums_of(sheet)
+  grid = shown(sums)
+  expect not grid.at(0, 0).is_heading and grid.at(0, 0).text == ""
+  expect body_of(grid) == [["(blank)", "3"], ["Oslo", "4"], ["Total", "7"]]
+  expect grid.cells.filter(cell => cell.is_total) == [grid.at(3, 0), grid.at(3, 1)]
+  expect sums.rows[2] == [""]
 }

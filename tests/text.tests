@@ -18,7 +18,10 @@ fn check_reads_back(text: Str) {
   shown = text.split(0).list().join("\u{fffd}")
   expect grid.caption == if text.is_empty() { none } else { some(shown) }
   expect grid.cells[0].text == if text.is_blank() { "" } else { shown }
-  expect grid.cells[1..].map(cell => cell.text) == List.filled(8, shown)
+  key: Text = if text.is_blank() { "(blank)" } else { shown }
+  total: Text = if text.is_blank() { "Total" } else { shown }
+  expect grid.cells[1..].map(cell => cell.text)
+    == [key, total, total, shown, shown, key, shown, shown]
   expect grid.at(2, 1).headers.map(id => some(id)) == [grid.at(2, 0).id, grid.at(0, 1).id]
 }
 
@@ -31,6 +34,10 @@ test "text that looks like markup reads back as it was given" {
   check_reads_back(
     each(`"><script>`, `' onclick='x`, "</caption></td>", "<!--", "&amp;", "a\tb\r\n")
   )
+}
+
+test "only a row or column heading gets a stand-in for blank text" {
+  check_reads_back(each("", "  ", "\t\u{a0}\n", "\u{200b}", "\u{3000}\u{feff}"))
 }
 
 test "each NUL reads back as one U+FFFD" {
@@ -48,4 +55,6 @@ test "a NUL makes no element, and is percent-encoded in an id" {
   expect grid.cells.filter_map(cell => cell.id) == ["s%00-r0c0", "s%00-r0c1", "s%00-r1c0"]
 }
 
-test "any text reads back as it was given" (text: Text) { check_reads_back(text) }
+test "any text reads back as it was given, apart from stand-ins and NULs" (text: Text) {
+  check_reads_back(text)
+}
