@@ -1,12 +1,20 @@
 // Compares the markup, as a browser would read it, with a slow model that's written from the spec.
 
-import crosstab { Crosstab, Order }
+import crosstab { Crosstab, Order, Table }
 import ./browser { Cell, Grid, read_table }
 
 // There are few keys, so that records often share them.
 type Digit = Int where 0 <= it <= 2
 type Place = omitted | first | last
-data Choice { field: Digit, order: Order, total: Place, title: Title = :region }
+
+data Choice {
+  field: Digit,
+  order: Order,
+  total: Place,
+  title: Title = :region,
+  wording: Wording = :digits,
+}
+
 type Side = List<Choice> where it.size <= 3
 data Record { number: Int, keys: [Digit; 3] }
 
@@ -18,13 +26,30 @@ table Title    | text: Str    | is_heading: Bool {
   other_spaces | "\t\u{a0}\n" | false
 }
 
-// A row or a column, with the numbers of its records.
-data Leaf { labels: List<Text>, numbers: List<Int> }
+// The labels of a level's three keys, in ascending order, and then of its total. `read_as` has what
+// their headings should read.
+table Wording | labels: [Str; 4]                 | read_as: [Str; 4] {
+  digits      | ["0", "1", "2", "all"]           | ["0", "1", "2", "all"]
+  missing     | ["", " ", "(blank)", ""]         | ["(blank)", "(blank)", "(blank)", "Total"]
+  padded      | [" a ", "Total", "\u{a0}", "\t"] | [" a ", "Total", "(blank)", "Total"]
+  nuls        | ["\x00", "a", "a\x00", " \x00"]  | ["\u{fffd}", "a", "a\u{fffd}", " \u{fffd}"]
+}
 
-fn leaves(all: [Record], records: [Record], side: [Choice], labels: [Text]) -> List<Leaf> {
+// A total has no key.
+data Heading { key: Int?, label: Text, text: Text }
+
+fn heading_of(choice: Choice, key: Int?) -> Heading {
+  at = key else 3
+  Heading { key, label: choice.wording.labels[at], text: choice.wording.read_as[at] }
+}
+
+// A row or a column, with the numbers of its records.
+data Leaf { path: List<Heading>, numbers: List<Int> }
+
+fn leaves(all: [Record], records: [Record], side: [Choice], path: [Heading]) -> List<Leaf> {
   if records.is_empty() { return [] }
   numbers = records.map(record => record.number)
-  choice = side.first() else return [Leaf { labels, numbers }]
+  choice = side.first() else return [Leaf { path, numbers }]
   keys: List<Int> = match choice.order {
     :ascending => [0, 1, 2]
     :descending => [2, 1, 0]
@@ -36,11 +61,11 @@ fn leaves(all: [Record], records: [Record], side: [Choice], labels: [Text]) -> L
       all,
       records.filter(record => record.keys[choice.field] == key),
       side[1..],
-      labels + ["{key}"],
+      path + [heading_of(choice, key)],
     )
   })
 
-  total = Leaf { labels: labels + ["all"], numbers }
+  total = Leaf { path: path + [heading_of(choice, none)], numbers }
   match choice.total {
     :omitted => children
     :first => [total] + children
@@ -50,35 +75,39 @@ fn leaves(all: [Record], records: [Record], side: [Choice], labels: [Text]) -> L
 
 // A side with no levels has one heading.
 fn model(records: [Record], side: [Choice]) -> List<Leaf> {
-  leaves(records, records, side, if side.is_empty() { ["Total"] } else { [] })
+  only = Heading { key: 0, label: "Total", text: "Total" }
+  leaves(records, records, side, if side.is_empty() { [only] } else { [] })
 }
 
 fn total_of(choice: Choice) -> crosstab.Total {
   match choice.total {
     :omitted => :omitted
-    :first => :first("all")
-    :last => :last("all")
+    :first => :first(choice.wording.labels[3])
+    :last => :last(choice.wording.labels[3])
   }
 }
 
+fn key_of(choice: Choice, record: Record) -> Text {
+  choice.wording.labels[record.keys[choice.field]]
+}
+
 // Each figure lists the records that it was combined from.
-fn shown(records: [Record], down: [Choice], across: [Choice]) -> Grid {
+fn tabulated(records: [Record], down: [Choice], across: [Choice]) -> Table<Text> {
   var sheet = Crosstab(records)
   for choice in down {
     sheet.add_rows(
       choice.title.text,
-      record => record.keys[choice.field],
+      record => key_of(choice, record),
       total_of(choice),
       choice.order,
     )
   }
 
   for choice in across {
-    sheet.add_columns(record => record.keys[choice.field], total_of(choice), choice.order)
+    sheet.add_columns(record => key_of(choice, record), total_of(choice), choice.order)
   }
 
-  figures = sheet.tabulate(record => record.number, numbers => "{numbers}")
-  read_table(figures.html("t", text => text).text())
+  sheet.tabulate(record => record.number, numbers => "{numbers}")
 }
 
 fn distinct(cells: [Cell]) -> List<Cell> {
@@ -87,15 +116,16 @@ fn distinct(cells: [Cell]) -> List<Cell> {
   kept
 }
 
-// Neighbors have the same heading cell exactly as far in as they have the same labels.
+// Neighbors have the same heading cell exactly as far in as they have the same keys.
 fn check_headings(lines: [Leaf], headings: [List<Cell>]) {
   for at, line in lines {
-    expect headings[at].map(cell => cell.text) == line.labels
-    expect headings[at].all(cell => cell.is_heading and cell.is_total == (cell.text == "all"))
+    expect headings[at].map(cell => cell.text) == line.path.map(heading => heading.text)
+    expect headings[at].map(cell => cell.is_total) == line.path.map(heading => heading.key is none)
+    expect headings[at].all(cell => cell.is_heading)
     if at == 0 { continue }
-    for level in 0..min(line.labels.size, lines[at - 1].labels.size) {
+    for level in 0..min(line.path.size, lines[at - 1].path.size) {
       is_merged = headings[at][level] == headings[at - 1][level]
-      expect is_merged == (line.labels[..=level] == lines[at - 1].labels[..=level])
+      expect is_merged == (line.path[..=level] == lines[at - 1].path[..=level])
     }
   }
 }
@@ -131,7 +161,11 @@ fn check_table(keys: [[Digit; 3]], down: [Choice], across: [Choice]) {
   records = List.filled_by(keys.size, number => Record { number, keys: keys[number] })
   rows = model(records, down)
   columns = model(records, across)
-  grid = shown(records, down, across)
+  figures = tabulated(records, down, across)
+  expect figures.rows == rows.map(row => row.path.map(heading => heading.label))
+  expect figures.columns == columns.map(column => column.path.map(heading => heading.label))
+
+  grid = read_table(figures.html("t", text => text).text())
   top = grid.head_height
   left = max(down.size, 1)
   expect grid.places.size == top + rows.size and grid.width() == left + columns.size
@@ -150,7 +184,7 @@ fn check_table(keys: [[Digit; 3]], down: [Choice], across: [Choice]) {
       numbers = row.numbers.filter(number => column.numbers.has(number))
       expect cell.text == if numbers.is_empty() { "" } else { "{numbers}" }
       expect not cell.is_heading and cell.width == 1 and cell.height == 1
-      expect cell.is_total == (row.labels + column.labels).has("all")
+      expect cell.is_total == (row.path + column.path).any(heading => heading.key is none)
       expect cell.names(beside[y] + above[x])
     }
   }
@@ -178,4 +212,13 @@ test "a title is a heading, and its level's headings name it, unless it's blank"
   ]
 
   check_table([[0, 0, 0], [0, 1, 0], [1, 1, 0]], side, side)
+}
+
+test "blank labels and NULs agree with the model, on outer and inner levels of both sides" {
+  side: List<Choice> = [
+    Choice { field: 0, order: :ascending, total: :last, wording: each(Wording.all) },
+    Choice { field: 1, order: :descending, total: :first, wording: each(Wording.all) },
+  ]
+
+  check_table([[0, 0, 0], [0, 1, 0], [1, 1, 0], [1, 2, 0], [2, 0, 0]], side, side)
 }

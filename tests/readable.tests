@@ -92,3 +92,24 @@ test "a total with a blank label isn't taken for the missing value" {
   expect grid.cells.filter(cell => cell.is_total) == [grid.at(3, 0), grid.at(3, 1)]
   expect sums.rows[2] == [""]
 }
+
+// Both sides have a total, and an outer heading that's too wide for one cell across the top.
+fn with_every_label(label: Str) -> Grid {
+  numbers = List.filled_by(1001, number => number)
+  var sheet = Crosstab(numbers)
+  sheet.add_rows("Parity", number => Labeled { key: number % 2, label }, total: :first(label))
+  sheet.add_columns(_ => Text(label), total: :last(label))
+  sheet.add_columns(number => Labeled { key: number, label })
+  shown(sheet.tabulate(number => number, all => all.sum()))
+}
+
+test "a stand-in changes only a heading's text, and is in each piece of a long heading" {
+  var expected = with_every_label("x")
+  for edit cell in expected.cells {
+    if cell.text == "x" {
+      cell.text = if cell.is_total { "Total" } else { "(blank)" }
+    }
+  }
+
+  expect with_every_label(" ") == expected
+}
