@@ -100,6 +100,4 @@ The tests in tests/ read the markup back as a browser would place it. No real br
 test/large.stet runs a million records into 70,000 rows, in about 1.5 seconds and 280 MB. test/importer.sh adds the package to a new project, and proves a user's own claims about a table.
 
 ## What's checked at run time
-There can be at most 1,000 levels of rows and 65,534 of columns, which is as many as a cell can span. Adding one more panics. The proof about the limits on spans rests on that check.
-
-Long before that, `html` gets slow, since each heading names all those outside it. With one record, 1,000 levels of columns take under 0.1 seconds and make 4 MB of markup, and 4,000 take 4 seconds and make 76 MB.
+Each side can have at most 1,000 levels. Adding one more panics. The proof about the limits on spans rests on that check.

@@ -27,6 +27,10 @@ Labeled<K> is Shown {
   fn text(self) -> Text { @label }
 }
 
+// The most levels on each side. A total's heading may have to span them all, and each heading names
+// all those outside it, so the markup grows with the square of their number.
+const max_levels = 1000
+
 // Some records, and the levels of headings to arrange them by. It borrows the records.
 pub type Crosstab<R> {
   internal records: [R],
@@ -34,7 +38,7 @@ pub type Crosstab<R> {
   internal readonly row_levels: List<Level> = [],
   internal readonly column_levels: List<Level> = [],
 }
-  claim @row_levels.size <= max_colspan and @column_levels.size <= max_rowspan
+  claim @row_levels.size <= max_levels and @column_levels.size <= max_levels
 
 pub fn Crosstab.new(records: [R]) -> Crosstab<R> { Crosstab { records } }
 
@@ -48,7 +52,7 @@ pub fn Crosstab.add_rows<R, K: Ordered + Key + Shown + Copy, E>(
   take total: Total = :omitted,
   order: Order = :ascending,
 ) fails E {
-  require @row_levels.size < max_colspan  // A total's heading may have to span every level.
+  require @row_levels.size < max_levels
 
   @row_levels.push(Level(@records.map(key), order, total))
   @row_titles.push(title)
@@ -61,7 +65,7 @@ pub fn Crosstab.add_columns<R, K: Ordered + Key + Shown + Copy, E>(
   take total: Total = :omitted,
   order: Order = :ascending,
 ) fails E {
-  require @column_levels.size < max_rowspan
+  require @column_levels.size < max_levels
 
   @column_levels.push(Level(@records.map(key), order, total))
 }

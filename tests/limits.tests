@@ -75,10 +75,10 @@ fn accepts_levels(rows: Int, columns: Int) -> Bool {
   true
 }
 
-test "a side may have as many levels as a cell can span, and no more" {
-  expect accepts_levels(1000, 65_534)
+test "a side may have 1,000 levels, and no more" {
+  expect accepts_levels(1000, 1000)
   expect not accepts_levels(1001, 1)
-  expect not accepts_levels(1, 65_535)
+  expect not accepts_levels(1, 1001)
 }
 
 test "a total's heading spans all of the most levels of rows" {
@@ -86,4 +86,15 @@ test "a total's heading spans all of the most levels of rows" {
   grid = shown(with_levels(1000, 1))
   expect grid.at(2, 0).text == "all" and grid.at(2, 0).width == 1000
   expect grid.at(2, 1000).names([grid.at(2, 0), grid.at(0, 1000)])
+}
+
+test "a table with the most levels on both sides can be written" {
+  set_time_limit(120s)
+  grid = shown(with_levels(1000, 1000))
+  expect grid.places.size == 1002 and grid.width() == 1002
+  expect grid.at(0, 1001).text == "all" and grid.at(0, 1001).height == 1000
+
+  beside = List.filled_by(1000, x => copy grid.at(1000, x))
+  above = List.filled_by(1000, y => copy grid.at(y, 1000))
+  expect grid.at(1000, 1000).text == "7" and grid.at(1000, 1000).names(beside + above)
 }
