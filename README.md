@@ -67,7 +67,7 @@ demo/main.stet prints a whole page, with styles. Build it with `stet build demo/
 
 ## What's proved
 Of the rows, columns and figures:
-- A level groups two records together exactly if their keys are equal, and each heading's label is its own key's text. Adding a level leaves the others as they were.
+- A level groups two records together exactly if their keys are equal, and each heading's label, before any stand-in, is its own key's text. Adding a level leaves the others as they were.
 - There's one row or column for each combination of headings that has records, and for each requested total that has records. There are no others.
 - Those under one heading are next to each other. They're in the order that you asked for, and a total is at the end that you asked for.
 - Each figure, totals included, is combined from exactly the records under its row and its column, each once and in order. There's no figure exactly if there are no such records.
@@ -82,18 +82,23 @@ Of the layout that the markup is written from:
 - A data cell's headings are exactly those to its left and above it. A heading's are exactly those that it's nested in, or the piece where it begins if one is split. None is named twice.
 - Cells that begin in different places get different ids.
 
+Of the text that's chosen for the markup, before it's escaped:
+- Given a label, and whether it's a total's, the heading's text is never blank and has no NUL. A blank label gives `(blank)`, or `Total` for a total.
+- In any other label, and in a title, caption or figure, replacing NULs turns each into one U+FFFD, and changes no other character.
+
 Where the proofs stop:
 - They cover calls that return, and don't show that a call can't panic.
 - The ones about keys hold for the key types that this project uses: integers, text and `Labeled<Int>`.
 - The ones about `add_rows` and `add_columns` are for one key function, which reads an Int field. Those about a `Table`'s rows, columns, figures and number of levels are for Int records, each its own value, with a `combine` that keeps all it's given. Both are in proved.stet. Other types run the same code.
-- None is about the text of the HTML.
+- None is about the finished HTML.
 
 ## What's only tested
-Writing the layout as HTML is only tested. That covers the elements, the caption, the titles, escaping, empty cells, and the spans, ids, `scope`, `headers` and classes as they appear in the markup. So are showing a `Labeled` key as its label, the order in which a cell names its headings, that a row heading names its title, how often your functions are called, and passing on their failures.
+Writing the layout as HTML is only tested. That covers the elements, the caption, the titles, escaping, empty cells, and the spans, ids, `scope`, `headers` and classes as they appear in the markup. It also covers which headings count as totals, that every heading gets its stand-in and nothing else changes for it, and that no NUL gets into the markup. Also only tested are showing a `Labeled` key as its label, the order in which a cell names its headings, that a row heading names its title, how often your functions are called, and passing on their failures.
 
 The tests in tests/ read the markup back as a browser would place it. No real browser or screen reader is involved.
 - model.tests compares generated tables with a slow model.
 - limits.tests has tables that pass HTML's limits on spans, and tries the limits on levels.
+- readable.tests has blank labels, and keys that differ only by a NUL.
 - text.tests puts generated text everywhere that yours can go.
 - types.tests has dates and decimals as keys, and figures that are optional.
 

@@ -1,6 +1,8 @@
 // Writes a layout as HTML. All text goes through Html literals, which escape it. They let a NUL
 // through, so it goes through `without_nuls` first.
 
+part proofs/render
+
 import markup
 import ./layout { Cell, Layout }
 
@@ -65,12 +67,29 @@ fn Writer.heading(self, cell: Cell, scope: Str, label: Str) -> Html {
 // A screen reader has nothing to say for a blank heading, so its figures would sound like those of
 // its parent. A total has a stand-in of its own, so that it isn't taken for a missing value.
 fn heading_text(label: Str, is_total: Bool) -> Text {
+  claim not result.is_blank() and not result.bytes.has(0)
+  claim if label.is_blank() {
+    result == if is_total { "Total" } else { "(blank)" }
+  } else {
+    shows_nuls(result, label)
+  }
+
   if not label.is_blank() { return without_nuls(label) }
   if is_total { "Total" } else { "(blank)" }
 }
 
 // A browser drops a NUL, so texts that differ only by one would look the same.
-fn without_nuls(text: Str) -> Text { text.replace("\x00", "\u{fffd}") }
+fn without_nuls(text: Str) -> Text {
+  claim shows_nuls(result, text) and not result.bytes.has(0)
+
+  proof replacing_shows_nuls(text.bytes)
+  text.replace("\x00", "\u{fffd}")
+}
+
+// Each NUL has become one U+FFFD, and every other character is as it was.
+spec fn shows_nuls(shown: [u8], given: [u8]) -> Bool {
+  utf8_chars(shown) == utf8_chars(given).map(char => if char == 0 { 0xfffd } else { char })
+}
 
 // The attributes below are left out where they're none.
 

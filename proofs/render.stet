@@ -1,0 +1,39 @@
+// Why replacing the zero bytes of a text replaces just its NULs.
+
+part of render
+
+// A zero byte is always a whole character, so replacing bytes leaves the other characters alone.
+proof fn replacing_shows_nuls(text: [u8]) {
+  require is_utf8(text)
+  decreases text.size
+  claim shows_nuls(text.replace("\x00", "\u{fffd}"), text)
+
+  if text.find_bytes("\x00") is some(at) {
+    spec before = text[..at]
+    spec after = text[at + 1..]
+    utf8_chars_around(text, at, _ => false)
+    replacing_shows_nuls(before)
+    replacing_shows_nuls(after)
+    prove not before.has(0)
+    no_nul_chars(before)
+    prove text == before + ("\x00".bytes + after)
+    utf8_one(0)
+    utf8_one(0xfffd)
+    utf8_chars_join("\x00", after)
+    utf8_chars_join(before, "\x00".bytes + after)
+    spec rest = after.replace("\x00", "\u{fffd}")
+    prove text.replace("\x00", "\u{fffd}") == before + ("\u{fffd}".bytes + rest)
+    utf8_chars_join("\u{fffd}", rest)
+    utf8_chars_join(before, "\u{fffd}".bytes + rest)
+  } else {
+    no_nul_chars(text)
+  }
+}
+
+proof fn no_nul_chars(text: [u8]) {
+  require not text.has(0)
+  decreases text.size
+  claim shows_nuls(text, text)
+
+  if text.size > 0 and utf8_whole(text, 0) { no_nul_chars(text[utf8_width(text[0])..]) }
+}
