@@ -11,20 +11,12 @@ proof fn replacing_shows_nuls(text: [u8]) {
   if text.find_bytes("\x00") is some(at) {
     spec before = text[..at]
     spec after = text[at + 1..]
-    utf8_chars_around(text, at, _ => false)
     replacing_shows_nuls(before)
     replacing_shows_nuls(after)
-    prove not before.has(0)
     no_nul_chars(before)
     prove text == before + ("\x00".bytes + after)
     utf8_one(0)
     utf8_one(0xfffd)
-    utf8_chars_join("\x00", after)
-    utf8_chars_join(before, "\x00".bytes + after)
-    spec rest = after.replace("\x00", "\u{fffd}")
-    prove text.replace("\x00", "\u{fffd}") == before + ("\u{fffd}".bytes + rest)
-    utf8_chars_join("\u{fffd}", rest)
-    utf8_chars_join(before, "\u{fffd}".bytes + rest)
   } else {
     no_nul_chars(text)
   }
