@@ -15,14 +15,20 @@ pub spec fn is_under_heading(other: [Int], path: [Int], level: Int) -> Bool {
     and every outer in 0..level + 1 { other[outer] == path[outer] }
 }
 
-// The paths under each heading are next to each other.
+// Whether two lines have the same heading at this level, which may be a total's. Lines have the
+// same path if they're for different measures.
+pub spec fn have_same_heading(other: [Int], path: [Int], level: Int) -> Bool {
+  if level < path.size { is_under_heading(other, path, level) } else { other == path }
+}
+
+// The paths under each heading, a total's included, are next to each other.
 pub spec fn are_grouped(paths: [Path]) -> Bool {
   every last in 0..paths.size {
     every between in 0..last {
       every first in 0..between {
-        every level in 0..paths[first].size {
-          if is_under_heading(paths[last], paths[first], level) {
-            is_under_heading(paths[between], paths[first], level)
+        every level in 0..paths[first].size + 1 {
+          if have_same_heading(paths[last], paths[first], level) {
+            have_same_heading(paths[between], paths[first], level)
           }
         }
       }

@@ -1,7 +1,7 @@
 // Merges the headings of one side of the table. The same code serves both sides, so it speaks of
 // lines and levels, and not of rows and columns.
 
-import ./axis { Path, are_grouped, is_under_heading }
+import ./axis { Path, are_grouped, have_same_heading }
 
 // The positions from `start` up to, but not including, `end`.
 pub data Span { start: Size, end: Size }
@@ -17,47 +17,70 @@ pub fn Span.shifted(self, offset: Size) -> Span {
 pub spec fn Span.has(self, position: Int) -> Bool { @start <= position < @end }
 
 // What one heading cell covers. A key's heading has one level and all the lines under it. A total's
-// has one line, and all the levels from its own inward.
+// has a line for each measure, and the levels of keys from its own inward. A measure's name has one
+// line and one level.
 pub data Block { lines: Span, levels: Span }
 
-// `runs[level][line]` is the lines that share a heading with that one at that level.
+// If it `has_names`, the innermost level is the measures' names, which counts toward `depth` but
+// isn't in the paths. `runs[level][line]` is the lines that share a heading with that one at a
+// level of keys.
 pub type Headings {
   pub readonly depth: Size,
+  pub readonly has_names: Bool,
   pub readonly max_span: Size,
   pub readonly paths: List<Path>,
   runs: List<List<Span>>,
 }
-  claim @depth >= 1 and @max_span >= 1 and @runs.size == @depth
+  claim @depth >= 1 and @max_span >= 1 and @runs.size == levels_of_keys(@depth, @has_names)
   claim are_grouped(@paths)
   claim every level, runs in @runs { are_runs(runs, @paths, level) }
   claim every level, runs in @runs { are_cut_to_fit(runs, @paths, level, @max_span) }
 
 // A heading that has more than `max_span` lines is cut into pieces.
-pub fn Headings.new(take paths: List<Path>, depth: Size, max_span: Size) -> Headings {
+pub fn Headings.new(
+  take paths: List<Path>,
+  depth: Size,
+  max_span: Size,
+  has_names: Bool = false,
+) -> Headings {
   require depth >= 1, max_span >= 1
   proved require are_grouped(paths)
   claim result.depth == depth and result.max_span == max_span and result.paths == old paths
+  claim result.has_names == has_names
 
-  runs = List.filled_by(depth, level => find_runs(paths, level, max_span))
-  Headings { depth, max_span, paths, runs }
+  runs =
+    List.filled_by(levels_of_keys(depth, has_names), level => find_runs(paths, level, max_span))
+  Headings { depth, has_names, max_span, paths, runs }
 }
 
-pub fn Headings.is_total(self, line: Size) -> Bool { @paths[line].size < @depth }
+fn levels_of_keys(depth: Size, has_names: Bool) -> Int {
+  if has_names { depth - 1 } else { depth }
+}
+
+// The number of levels, not counting the names.
+pub fn Headings.key_depth(self) -> Int { levels_of_keys(@depth, @has_names) }
+
+pub fn Headings.is_total(self, line: Size) -> Bool { @paths[line].size < @key_depth() }
 
 // Returns the heading cell that covers a line at a level.
 pub fn Headings.block_at(self, line: Size, level: Size) -> Block {
   require line < @paths.size, level < @depth
 
-  // A heading never reaches over a line that has another key, or another parent.
+  // A heading never reaches over a line that has another key, or another parent. A name never
+  // reaches over another line at all.
   claim every other in result.lines.start..result.lines.end {
-    other == line or every outer in 0..level + 1 { @paths[other][outer] == @paths[line][outer] }
+    other == line or @should_merge(line, other, level)
   }
 
   // It reaches over all the rest of its lines, unless it's already as long as it can be.
   claim every later in line..@paths.size {
-    if is_under_heading(@paths[later], @paths[line], level) {
+    if @should_merge(line, later, level) {
       result.lines.has(later) or result.lines.size() == @max_span
     }
+  }
+
+  if level == @key_depth() {
+    return Block { lines: Span.at(line), levels: Span.at(level) }
   }
 
   key_count = @paths[line].size
@@ -65,14 +88,21 @@ pub fn Headings.block_at(self, line: Size, level: Size) -> Block {
     return Block { lines: @runs[level][line], levels: Span.at(level) }
   }
 
-  Block { lines: Span.at(line), levels: Span { start: key_count, end: @depth } }
+  Block { lines: @runs[key_count][line], levels: Span { start: key_count, end: @key_depth() } }
 }
 
-// Whether two lines have the same key at this level, and at every level outside it.
-fn share_heading(a: [Int], b: [Int], level: Size) -> Bool {
-  claim result == is_under_heading(b, a, level)
+// Whether one heading should cover both lines at this level, if its length were no object.
+pub spec fn Headings.should_merge(self, line: Int, other: Int, level: Int) -> Bool {
+  level < @key_depth() and have_same_heading(@paths[other], @paths[line], level)
+}
 
-  level < a.size and level < b.size and a[..level + 1] == b[..level + 1]
+// Whether two lines have the same key at this level, and at every level outside it, or else are
+// for the same total.
+fn share_heading(a: [Int], b: [Int], level: Size) -> Bool {
+  claim result == have_same_heading(b, a, level)
+
+  if level >= a.size { return a == b }
+  level < b.size and a[..level + 1] == b[..level + 1]
 }
 
 fn find_runs(paths: [Path], level: Size, max_span: Size) -> List<Span> {
@@ -102,7 +132,7 @@ fn find_runs(paths: [Path], level: Size, max_span: Size) -> List<Span> {
 spec fn are_runs(runs: [Span], paths: [Path], level: Size) -> Bool {
   runs.size == paths.size and every line, run in runs {
     run.has(line) and run.end <= runs.size and every other in run.start..run.end {
-      runs[other] == run and (other == line or is_under_heading(paths[other], paths[line], level))
+      runs[other] == run and (other == line or have_same_heading(paths[other], paths[line], level))
     }
   }
 }
@@ -114,6 +144,6 @@ spec fn are_cut_to_fit(runs: [Span], paths: [Path], level: Size, max_span: Size)
       and run.size() <= max_span
       and (run.size() == max_span
         or run.end == paths.size
-        or not is_under_heading(paths[run.end], paths[run.start], level))
+        or not have_same_heading(paths[run.end], paths[run.start], level))
   }
 }

@@ -4,7 +4,6 @@
 //     --------------+----------------
 //     row headings  | figures
 
-import ./axis { Path, is_under_heading }
 import ./headings { Headings, Span }
 
 // The HTML standard has browsers cut longer spans down to these, which would shift other cells.
@@ -18,11 +17,14 @@ pub spec fn Cell.covers(self, row: Int, column: Int) -> Bool {
   @rows.has(row) and @columns.has(column)
 }
 
-// What a cell is for. A heading has its first line and its level, and a figure has its two lines.
+// What a cell is for. A heading has its first line and its level, a measure's name has its line,
+// and a figure has its two lines.
 pub type Role =
   | title(Size)
   | row_heading(Size, Size)
   | column_heading(Size, Size)
+  | row_name(Size)
+  | column_name(Size)
   | figure(Size, Size)
 
 pub type Layout { pub readonly down: Headings, pub readonly across: Headings }
@@ -34,11 +36,12 @@ pub fn Layout.new(take down: Headings, take across: Headings) -> Layout {
   Layout { down, across }
 }
 
-// Each side's headings are cut at HTML's limit, and a total's can span all of that side's levels.
+// Each side's headings are cut at HTML's limit, and a total's can span all of that side's levels of
+// keys. A title spans the names across the top too.
 pub spec fn fit_html(down: Headings, across: Headings) -> Bool {
   down.max_span == max_rowspan
     and across.max_span == max_colspan
-    and down.depth <= max_colspan
+    and down.key_depth() <= max_colspan
     and across.depth <= max_rowspan
 }
 
@@ -107,18 +110,22 @@ pub fn Layout.role_of(self, cell: Cell) -> Role {
   column = cell.columns.start
   match (Size.of(row - @head_height()), Size.of(column - @stub_width())) {
     (none, none) => :title(column)
+    (some(line), none) if column == @down.key_depth() => :row_name(line)
     (some(line), none) => :row_heading(line, column)
+    (none, some(line)) if row == @across.key_depth() => :column_name(line)
     (none, some(line)) => :column_heading(line, row)
     (some(row_line), some(column_line)) => :figure(row_line, column_line)
   }
 }
 
-// Whether a cell is a total's heading, or one of its figures.
+// Whether a cell is a total's heading, or one of its names or figures.
 pub fn Layout.is_total(self, cell: Cell) -> Bool {
   match @role_of(cell) {
     :title(_) => false
     :row_heading(line, level) => level == @down.paths[line].size
     :column_heading(line, level) => level == @across.paths[line].size
+    :row_name(line) => @down.is_total(line)
+    :column_name(line) => @across.is_total(line)
     :figure(row, column) => @down.is_total(row) or @across.is_total(column)
   }
 }
@@ -228,7 +235,7 @@ pub proof fn row_headings_span_their_children(
   spec cell = layout.cell_at(layout.head_height() + line, level)
   spec is_merged = cell == layout.cell_at(layout.head_height() + later, level)
 
-  claim if is_under_heading(layout.down.paths[later], layout.down.paths[line], level) {
+  claim if layout.down.should_merge(line, later, level) {
     is_merged or cell.rows.size() == 65_534
   } else {
     not is_merged
@@ -246,15 +253,15 @@ pub proof fn column_headings_span_their_children(
   spec cell = layout.cell_at(level, layout.stub_width() + line)
   spec is_merged = cell == layout.cell_at(level, layout.stub_width() + later)
 
-  claim if is_under_heading(layout.across.paths[later], layout.across.paths[line], level) {
+  claim if layout.across.should_merge(line, later, level) {
     is_merged or cell.columns.size() == 1000
   } else {
     not is_merged
   }
 }
 
-// A cell's role says which title, label or figure it shows. That's the right one for every place
-// that the cell covers.
+// A cell's role says which title, label, name or figure it shows. That's the right one for every
+// place that the cell covers.
 pub proof fn roles_match_places(layout: Layout, row: Size, column: Size) {
   require row < layout.height(), column < layout.width()
 
@@ -264,19 +271,24 @@ pub proof fn roles_match_places(layout: Layout, row: Size, column: Size) {
   claim match layout.role_of(layout.cell_at(row, column)) {
     :title(level) => row_line < 0 and column_line < 0 and level == column
     :row_heading(line, level) =>
-      column_line < 0 and is_label_for(layout.down.paths, line, level, row_line, column)
+      column_line < 0 and is_label_for(layout.down, line, level, row_line, column)
     :column_heading(line, level) =>
-      row_line < 0 and is_label_for(layout.across.paths, line, level, column_line, row)
+      row_line < 0 and is_label_for(layout.across, line, level, column_line, row)
+    :row_name(line) =>
+      line == row_line and layout.down.has_names and column == layout.stub_width() - 1
+    :column_name(line) =>
+      line == column_line and layout.across.has_names and row == layout.head_height() - 1
     :figure(down, across) => down == row_line and across == column_line
   }
 }
 
 // Whether a line's label at a level is the one for a place among the headings. A total's label also
-// stands for the levels inside its own.
-spec fn is_label_for(paths: [Path], line: Int, level: Int, at_line: Int, at_level: Int) -> Bool {
-  0 <= line <= at_line < paths.size
-    and level == min(at_level, paths[at_line].size)
-    and (line == at_line or is_under_heading(paths[at_line], paths[line], level))
+// stands for the levels of keys inside its own.
+spec fn is_label_for(side: Headings, line: Int, level: Int, at_line: Int, at_level: Int) -> Bool {
+  0 <= line <= at_line < side.paths.size
+    and not (side.has_names and at_level == side.depth - 1)
+    and level == min(at_level, side.paths[at_line].size)
+    and (line == at_line or side.should_merge(line, at_line, level))
 }
 
 // Every place that a cell covers leads back to that cell.

@@ -35,3 +35,12 @@ test headings_at {
   5, 1 => ""                 // the heading of the grand total
   0, 1 => ""                 // a title
 }
+
+test "the last level holds names, which count as a total's if they're under one" {
+  paths: List<List<Int>> = [[0], [0], [], []]
+  layout = Layout(Headings([[0]], 1, max_rowspan), Headings(paths, 2, max_colspan, has_names: true))
+  names = layout.cells_in(1)
+  expect names.map(cell => layout.role_of(cell))
+    == [:column_name(0), :column_name(1), :column_name(2), :column_name(3)]
+  expect names.map(cell => layout.is_total(cell)) == [false, false, true, true]
+}

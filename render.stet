@@ -6,7 +6,8 @@ part proofs/render
 import markup
 import ./layout { Cell, Layout }
 
-// What's written in the table. `rows` and `columns` have the labels of each one's headings.
+// What's written in the table. `rows` and `columns` have the labels of each one's headings, with a
+// measure's name last.
 pub data Contents {
   caption: Str,
   titles: [Text],
@@ -46,12 +47,16 @@ fn Writer.cell(self, cell: Cell) -> Html {
     :title(level) => @title(cell, @contents.titles[level])
     :row_heading(line, level) => @heading(cell, "row", @contents.rows[line][level])
     :column_heading(line, level) => @heading(cell, "col", @contents.columns[line][level])
+    :row_name(line) => @heading(cell, "row", name_in(@contents.rows[line]))
+    :column_name(line) => @heading(cell, "col", name_in(@contents.columns[line]))
     :figure(row, column) => {
       text = without_nuls(@contents.figures[row][column] else "")
       "<td headers=\"{@headers(cell)}\" class=\"{@class(cell)}\">{text}</td>"
     }
   }
 }
+
+fn name_in(labels: [Text]) -> Str { labels[labels.size - 1] }
 
 // A blank title isn't a heading, so a screen reader shouldn't announce it as one.
 fn Writer.title(self, cell: Cell, title: Str) -> Html {
@@ -60,7 +65,9 @@ fn Writer.title(self, cell: Cell, title: Str) -> Html {
 }
 
 fn Writer.heading(self, cell: Cell, scope: Str, label: Str) -> Html {
-  text = heading_text(label, @layout.is_total(cell))
+  // A name under a total is styled like it, but doesn't stand for it.
+  is_name = @layout.role_of(cell) is :row_name(_) | :column_name(_)
+  text = heading_text(label, @layout.is_total(cell) and not is_name)
   "<th id=\"{id_of(@id_prefix, cell)}\" scope=\"{scope}\" headers=\"{@headers(cell)}\" rowspan=\"{span(cell.rows.size())}\" colspan=\"{span(cell.columns.size())}\" class=\"{@class(cell)}\">{text}</th>"
 }
 
@@ -95,7 +102,9 @@ spec fn shows_nuls(shown: [u8], given: [u8]) -> Bool {
 
 fn Writer.headers(self, cell: Cell) -> Text? {
   var headings = @layout.headings_of(cell)
-  if @layout.role_of(cell) is :row_heading(_, level) and not @contents.titles[level].is_blank() {
+  level = cell.columns.start
+  if @layout.role_of(cell) is :row_heading(_, _) | :row_name(_)
+      and not @contents.titles[level].is_blank() {
     headings.push(@layout.cell_at(0, level))
   }
 
