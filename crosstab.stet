@@ -9,11 +9,12 @@
 pub module
 
 import markup
-import ./axis { Axis, Line, are_grouped }
+import ./figures { combine_cells }
 import ./headings { Headings }
 import ./layout { Layout, max_colspan, max_rowspan }
 import ./level { Level }
 import ./render
+import ./side { Side }
 
 pub type Order = level.Order
 pub type Total = level.Total
@@ -79,55 +80,33 @@ pub fn Crosstab.tabulate<R, V: Copy, F: Owned, E>(
   combine: fn([V]) -> F fails E,
 ) -> Table<F> fails E {
   values = @records.map(value)
-  down = axis_of(@row_levels, @records.size)
-  across = axis_of(@column_levels, @records.size)
-  rows = down.lines()
-  columns = across.lines()
-  figures = rows.map(row => {
-    across.share_out(row.records, columns).map(own => {
-      if own.is_empty() { none } else { some(combine(own.map(record => values[record]))) }
-    })
-  })
+  down = Side(@row_levels, @records.size)
+  across = Side(@column_levels, @records.size)
+  figures = combine_cells(down.lines, across.lines, across.axis, values, combine)
+  table_of(down, across, @row_titles, figures)
+}
 
+fn table_of<F: Owned>(
+  down: Side,
+  across: Side,
+  titles: [Text],
+  take figures: List<List<F?>>,
+) -> Table<F> {
   Table {
-    rows: rows.map(row => down.labels(row.path)),
-    columns: columns.map(column => across.labels(column.path)),
+    rows: down.labels(),
+    columns: across.labels(),
     figures,
-    titles: if @row_titles.is_empty() { [""] } else { @row_titles },
+    titles: if titles.is_empty() { [""] } else { titles },
     layout: Layout(
-      headings_of(down, rows, max_rowspan),
+      down.headings(max_rowspan),
       // With no columns, a second row of headings would have no cells, which HTML doesn't allow.
-      if columns.is_empty() {
+      if across.lines.is_empty() {
         Headings([], 1, max_colspan)
       } else {
-        headings_of(across, columns, max_colspan)
+        across.headings(max_colspan)
       },
     ),
   }
-}
-
-fn headings_of(tree: Axis, lines: [Line], max_span: Size) -> Headings {
-  proved require are_grouped(lines.map(line => line.path))
-
-  Headings(lines.map(line => line.path), tree.levels.size, max_span)
-}
-
-// A side with no levels gets a single heading for all the records, so that every cell has a heading
-// in each direction.
-internal fn axis_of(levels: [Level], record_count: Size) -> Axis {
-  claim result.paths.size == record_count
-  claim if levels.is_empty() {
-    result.levels.size == 1
-      and result.levels[0].total is :omitted
-      and every record in 0..record_count {
-        result.paths[record] == result.paths[0] and result.levels[0].label_of(record) == "Total"
-      }
-  } else {
-    result.levels == levels
-  }
-
-  if not levels.is_empty() { return Axis(levels, record_count) }
-  Axis([Level(List.filled(record_count, "Total"), :ascending, :omitted)], record_count)
 }
 
 // `rows` and `columns` have the labels of each one's headings, from the outermost inward, just as

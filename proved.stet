@@ -2,8 +2,9 @@
 // here, and not on the generic functions, so that they aren't proved again for each type that's
 // used.
 
-import ./crosstab { Crosstab, Order, Table, Total, axis_of }
+import ./crosstab { Crosstab, Order, Table, Total }
 import ./level { Level, is_found_before }
+import ./side { axis_of }
 
 pub data Sale { year: Int, amount: Int }
 
