@@ -91,26 +91,91 @@ fn table_of<F: Owned>(
   across: Side,
   titles: [Text],
   take figures: List<List<F?>>,
+  row_names: [Text] = [],
+  column_names: [Text] = [],
 ) -> Table<F> {
   Table {
-    rows: down.labels(),
-    columns: across.labels(),
+    rows: down.labels(row_names),
+    columns: across.labels(column_names),
     figures,
     titles: if titles.is_empty() { [""] } else { titles },
     layout: Layout(
-      down.headings(max_rowspan),
+      down.headings(row_names, max_rowspan),
       // With no columns, a second row of headings would have no cells, which HTML doesn't allow.
       if across.lines.is_empty() {
         Headings([], 1, max_colspan)
       } else {
-        across.headings(max_colspan)
+        across.headings(column_names, max_colspan)
       },
     ),
   }
 }
 
+// Where the measures' names go: across the top, or down the side under a title in the corner.
+pub type Names = across | down(Text)
+
+// The measures to show in one table. Each is worked out and formatted as it's added, so their types
+// may differ. It borrows the records.
+pub type Measures<R> {
+  internal records: [R],
+  internal readonly titles: List<Text>,
+  internal readonly down: Side,
+  internal readonly across: Side,
+  internal readonly added: List<Measure> = [],
+}
+
+// `texts[row][column]` is none where there are no records.
+internal data Measure { name: Text, texts: List<List<Text?>> }
+
+// Starts a table of several measures, with the levels that have been added so far.
+pub fn Crosstab.measures(self) -> Measures<R> {
+  Measures {
+    records: @records,
+    titles: @row_titles,
+    down: Side(@row_levels, @records.size),
+    across: Side(@column_levels, @records.size),
+  }
+}
+
+// Adds a measure after the others. `value` and `combine` are called as `Crosstab.tabulate` calls
+// them, and `format` is called once for each figure.
+pub fn Measures.add<R, V: Copy, F: Owned, E>(
+  edit self,
+  take name: Text,
+  value: fn(R) -> V fails E,
+  combine: fn([V]) -> F fails E,
+  format: fn(F) -> Text fails E,
+) fails E {
+  figures = combine_cells(@down.lines, @across.lines, @across.axis, @records.map(value), combine)
+  texts = figures.map(row => row.map(figure => figure.map(format)))
+  @added.push(Measure { name, texts })
+}
+
+// Returns a table whose figures are the measures' formatted texts. Their names are its innermost
+// headings, so each column, or each row if they go down the side, becomes one for each measure.
+pub fn Measures.tabulate(self, names: Names = :across) -> Table<Text> {
+  require not @added.is_empty()
+
+  count = @added.size
+  labels = @added.map(measure => measure.name)
+  match names {
+    :across => {
+      texts = List.filled_by(@down.lines.size, row => {
+        List.filled_by(@across.lines.size * count, at => @added[at % count].texts[row][at / count])
+      })
+
+      table_of(@down, @across, @titles, texts, column_names: labels)
+    }
+    :down(title) => {
+      texts = List.filled_by(@down.lines.size * count, at => @added[at % count].texts[at / count])
+      table_of(@down, @across, @titles + [title], texts, row_names: labels)
+    }
+  }
+}
+
 // `rows` and `columns` have the labels of each one's headings, from the outermost inward, just as
-// they were given. `figures[row][column]` is none where there are no records.
+// they were given, with a measure's name last. `figures[row][column]` is none where there are no
+// records.
 pub type Table<F: Owned> {
   pub readonly rows: List<List<Text>>,
   pub readonly columns: List<List<Text>>,

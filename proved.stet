@@ -2,9 +2,9 @@
 // here, and not on the generic functions, so that they aren't proved again for each type that's
 // used.
 
+import ./axis { Axis }
 import ./crosstab { Crosstab, Order, Table, Total }
 import ./level { Level, is_found_before }
-import ./side { axis_of }
 
 pub data Sale { year: Int, amount: Int }
 
@@ -50,16 +50,18 @@ spec fn adds_years(
 
 // This `combine` keeps all that it's given, so the claims say exactly which values reach each cell.
 pub fn values_in_each_cell(sheet: Crosstab<Int>) -> Table<List<Int>> {
-  spec down = axis_of(sheet.row_levels, sheet.records.size)
-  spec across = axis_of(sheet.column_levels, sheet.records.size)
+  spec down = Axis(sheet.row_levels, sheet.records.size)
+  spec across = Axis(sheet.column_levels, sheet.records.size)
 
   // The table has all the lines of both heading trees, and no others.
   claim result.layout.down.paths == down.lines().map(line => line.path)
   claim result.layout.across.paths == across.lines().map(line => line.path)
 
   // Each level has a column or a row for its headings, so the layout leaves none of them out.
-  claim result.layout.stub_width() == down.levels.size
-  claim if not sheet.records.is_empty() { result.layout.head_height() == across.levels.size }
+  claim result.layout.stub_width() == max(down.levels.size, 1)
+  claim if not sheet.records.is_empty() {
+    result.layout.head_height() == max(across.levels.size, 1)
+  }
 
   // Each figure comes from just the records that are under both its row and its column, and is none
   // exactly if there aren't any.
@@ -77,10 +79,14 @@ pub fn values_in_each_cell(sheet: Crosstab<Int>) -> Table<List<Int>> {
   claim result.rows.size == result.figures.size == result.layout.down.paths.size
   claim result.columns.size == result.layout.across.paths.size
   claim every row in result.figures { row.size == result.columns.size }
-  claim every row, path in result.layout.down.paths { down.are_labels_of(result.rows[row], path) }
+  claim every row, path in result.layout.down.paths { are_labels_on(down, result.rows[row], path) }
   claim every column, path in result.layout.across.paths {
-    across.are_labels_of(result.columns[column], path)
+    are_labels_on(across, result.columns[column], path)
   }
 
   sheet.tabulate(record => record, values => copy values)
+}
+
+spec fn are_labels_on(side: Axis, labels: [Text], path: [Int]) -> Bool {
+  if side.levels.is_empty() { labels == ["Total"] } else { side.are_labels_of(labels, path) }
 }

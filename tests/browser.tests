@@ -30,6 +30,11 @@ pub fn Grid.at(self, row: Int, column: Int) -> read Cell { @cells[@places[row][c
 
 pub fn Grid.width(self) -> Int { @places[0].size }
 
+// The text at each place, a row at a time, with bars between. A merged cell's is repeated.
+pub fn Grid.picture(self) -> List<Text> {
+  @places.map(row => row.map(at => @cells[at].text).join("|"))
+}
+
 // A browser would move anything else out of the table, or drop it.
 table can_contain(parent: Str, child: Str) -> Bool {
   "body"             | "table"                         => true
