@@ -13,6 +13,7 @@ import ./figures { combine_cells }
 import ./headings { Headings }
 import ./layout { Layout, max_colspan, max_rowspan }
 import ./level { Level }
+import ./percentage
 import ./render
 import ./side { Side }
 
@@ -197,3 +198,10 @@ pub fn Table.html<F: Owned, E>(
   contents = render.Contents { caption, titles: @titles, rows: @rows, columns: @columns, figures }
   render.html(@layout, contents, id_prefix)
 }
+
+// Formats a figure as a percentage of its base, as in "66.7%". It's rounded exactly, with halves
+// away from zero, and is "n/a" if the base is zero.
+pub fn percent(figure: Int, base: Int) -> Text { percentage.text(figure, base) }
+
+// Does for decimals what `percent` does for integers.
+pub fn decimal_percent<D: Decimal>(figure: D, base: D) -> Text { percent(figure.units, base.units) }

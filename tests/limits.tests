@@ -1,7 +1,7 @@
 // Tables at HTML's limits on spans, which generated ones never reach. The limits are written out
 // here, and not taken from the code that's tested.
 
-import crosstab { Crosstab }
+import crosstab { Crosstab, Names }
 import sim
 import tasks
 import ./browser { Grid, read_table }
@@ -97,4 +97,51 @@ test "a table with the most levels on both sides can be written" {
   beside = List.filled_by(1000, x => copy grid.at(1000, x))
   above = List.filled_by(1000, y => copy grid.at(y, 1000))
   expect grid.at(1000, 1000).text == "7" and grid.at(1000, 1000).names(beside + above)
+}
+
+fn with_measures(sheet: Crosstab<Int>, count: Int, names: Names) -> Grid {
+  var measures = sheet.measures()
+  for at in 0..count {
+    measures.add("m{at}", number => number, all => all.sum(), sum => "{sum}")
+  }
+
+  read_table(measures.tabulate(names).html("t", text => text).text())
+}
+
+test "a cut can fall among one heading's measures, whose figures name their own pieces" {
+  numbers = List.filled_by(334, number => number)
+  var sheet = Crosstab(numbers)
+  sheet.add_columns(_ => "wide")
+  sheet.add_columns(number => number)
+  grid = with_measures(sheet, 3, :across)
+  pieces = grid.cells.filter(cell => cell.text == "wide")
+  last = grid.at(1, 1000)
+  expect pieces.map(cell => cell.width) == [1000, 2]
+  expect last.text == "333" and last.column == 1000 and last.width == 3
+  for (x, piece) in [(1000, 0), (1001, 1), (1002, 1)] {
+    expect grid.at(3, x).names([grid.at(3, 0), pieces[piece], last, grid.at(2, x)])
+  }
+}
+
+test "a total's heading over more measures than a cell can span is repeated" {
+  grid = with_measures(with_levels(1, 2), 1001, :across)
+  pieces = grid.cells.filter(cell => cell.text == "all" and cell.scope == "col")
+  expect pieces.map(cell => (cell.width, cell.height)) == [(1000, 2), (1, 2)]
+  expect grid.at(2, 2001).names([pieces[0]]) and grid.at(2, 2002).names([pieces[1]])
+}
+
+test "names down the side don't count toward the limit on levels" {
+  set_time_limit(120s)
+  grid = with_measures(with_levels(1000, 1), 2, :down("Measure"))
+  total = grid.at(3, 0)
+  expect total.text == "all" and total.width == 1000 and total.height == 2
+  expect grid.at(4, 1001).names([total, grid.at(4, 1000), grid.at(0, 1001)])
+}
+
+test "names across the top don't count toward the limit on levels" {
+  set_time_limit(120s)
+  grid = with_measures(with_levels(1, 1000), 2, :across)
+  total = grid.at(0, 3)
+  expect total.text == "all" and total.width == 2 and total.height == 1000
+  expect grid.at(1001, 4).names([grid.at(1001, 0), total, grid.at(1000, 4)])
 }

@@ -35,7 +35,15 @@ table Wording | labels: [Str; 4]                 | read_as: [Str; 4] {
   nuls        | ["\x00", "a", "a\x00", " \x00"]  | ["\u{fffd}", "a", "a\u{fffd}", " \u{fffd}"]
 }
 
-// A total has no key.
+// A measure is named by one of a wording's labels for keys.
+data Measure { wording: Wording = :digits, name: Digit = 0 }
+
+type Measures = List<Measure> where it.size <= 3
+
+// With no measures, it's a plain table. The names go down the side if they have a title.
+data Content { measures: Measures = [], title: Title? = none }
+
+// A total has no key. A name's key is its measure's position.
 data Heading { key: Int?, label: Text, text: Text }
 
 fn heading_of(choice: Choice, key: Int?) -> Heading {
@@ -43,8 +51,9 @@ fn heading_of(choice: Choice, key: Int?) -> Heading {
   Heading { key, label: choice.wording.labels[at], text: choice.wording.read_as[at] }
 }
 
-// A row or a column, with the numbers of its records.
-data Leaf { path: List<Heading>, numbers: List<Int> }
+// A row or a column, with the numbers of its records, and the position of its measure if it has
+// one.
+data Leaf { path: List<Heading>, numbers: List<Int>, measure: Int? = none }
 
 fn leaves(all: [Record], records: [Record], side: [Choice], path: [Heading]) -> List<Leaf> {
   if records.is_empty() { return [] }
@@ -73,10 +82,27 @@ fn leaves(all: [Record], records: [Record], side: [Choice], path: [Heading]) -> 
   }
 }
 
-// A side with no levels has one heading.
-fn model(records: [Record], side: [Choice]) -> List<Leaf> {
-  only = Heading { key: 0, label: "Total", text: "Total" }
-  leaves(records, records, side, if side.is_empty() { [only] } else { [] })
+// Each leaf becomes one for each measure on its side. A side with no levels and no measures has one
+// heading.
+fn model(records: [Record], side: [Choice], measures: [Measure]) -> List<Leaf> {
+  if measures.is_empty() {
+    only = Heading { key: 0, label: "Total", text: "Total" }
+    return leaves(records, records, side, if side.is_empty() { [only] } else { [] })
+  }
+
+  leaves(records, records, side, []).flat_map(leaf => {
+    List.filled_by(measures.size, at => {
+      Leaf { ..leaf, path: leaf.path + [name_of(measures[at], at)], measure: at }
+    })
+  })
+}
+
+fn name_of(measure: Measure, at: Int) -> Heading {
+  Heading {
+    key: at,
+    label: measure.wording.labels[measure.name],
+    text: measure.wording.read_as[measure.name],
+  }
 }
 
 fn total_of(choice: Choice) -> crosstab.Total {
@@ -91,8 +117,8 @@ fn key_of(choice: Choice, record: Record) -> Text {
   choice.wording.labels[record.keys[choice.field]]
 }
 
-// Each figure lists the records that it was combined from.
-fn tabulated(records: [Record], down: [Choice], across: [Choice]) -> Table<Text> {
+// Each figure lists the records that it was combined from, after its measure's position.
+fn tabulated(records: [Record], down: [Choice], across: [Choice], content: Content) -> Table<Text> {
   var sheet = Crosstab(records)
   for choice in down {
     sheet.add_rows(
@@ -107,7 +133,24 @@ fn tabulated(records: [Record], down: [Choice], across: [Choice]) -> Table<Text>
     sheet.add_columns(record => key_of(choice, record), total_of(choice), choice.order)
   }
 
-  sheet.tabulate(record => record.number, numbers => "{numbers}")
+  if content.measures.is_empty() {
+    return sheet.tabulate(record => record.number, numbers => "{numbers}")
+  }
+
+  var measures = sheet.measures()
+  for at, measure in content.measures {
+    name = name_of(measure, at).label
+    measures.add(name, record => record.number, numbers => "{numbers}", figure => "{at}: {figure}")
+  }
+
+  measures.tabulate(if content.title is some(title) { :down(title.text) } else { :across })
+}
+
+fn figure_of(row: Leaf, column: Leaf) -> Text? {
+  numbers = row.numbers.filter(number => column.numbers.has(number))
+  if numbers.is_empty() { return none }
+  at = row.measure else column.measure else return "{numbers}"
+  "{at}: {numbers}"
 }
 
 fn distinct(cells: [Cell]) -> List<Cell> {
@@ -120,8 +163,14 @@ fn distinct(cells: [Cell]) -> List<Cell> {
 fn check_headings(lines: [Leaf], headings: [List<Cell>]) {
   for at, line in lines {
     expect headings[at].map(cell => cell.text) == line.path.map(heading => heading.text)
-    expect headings[at].map(cell => cell.is_total) == line.path.map(heading => heading.key is none)
     expect headings[at].all(cell => cell.is_heading)
+    for level, cell in headings[at] {
+      expect cell.is_total == line.path[..=level].any(heading => heading.key is none)
+    }
+
+    // A name has just the last place, so a total's heading has all the rest.
+    last = headings[at][line.path.size - 1]
+    expect line.measure is none or (last.width == 1 and last.height == 1)
     if at == 0 { continue }
     for level in 0..min(line.path.size, lines[at - 1].path.size) {
       is_merged = headings[at][level] == headings[at - 1][level]
@@ -145,7 +194,8 @@ fn check_corner(grid: Grid, titles: [Title]) {
 fn check_nesting(grid: Grid, beside: [List<Cell>], above: [List<Cell>]) {
   for headings in beside {
     for level, heading in headings {
-      title: List<Cell> = if grid.at(0, level).is_heading { [grid.at(0, level)] } else { [] }
+      corner = grid.at(0, heading.column)
+      title: List<Cell> = if corner.is_heading { [corner] } else { [] }
       expect heading.scope == "row" and heading.names(headings[..level] + title)
     }
   }
@@ -157,17 +207,27 @@ fn check_nesting(grid: Grid, beside: [List<Cell>], above: [List<Cell>]) {
   }
 }
 
-fn check_table(keys: [[Digit; 3]], down: [Choice], across: [Choice]) {
+fn check_table(
+  keys: [[Digit; 3]],
+  down: [Choice],
+  across: [Choice],
+  content: Content = Content {},
+) {
   records = List.filled_by(keys.size, number => Record { number, keys: keys[number] })
-  rows = model(records, down)
-  columns = model(records, across)
-  figures = tabulated(records, down, across)
+  rows = model(records, down, if content.title is none { [] } else { content.measures })
+  columns = model(records, across, if content.title is none { content.measures } else { [] })
+  var titles = down.map(choice => choice.title)
+  if content.title is some(title) and not content.measures.is_empty() { titles.push(title) }
+  if titles.is_empty() { titles.push(:empty) }
+
+  figures = tabulated(records, down, across, content)
+  expect figures.figures == rows.map(row => columns.map(column => figure_of(row, column)))
   expect figures.rows == rows.map(row => row.path.map(heading => heading.label))
   expect figures.columns == columns.map(column => column.path.map(heading => heading.label))
 
   grid = read_table(figures.html("t", text => text).text())
   top = grid.head_height
-  left = max(down.size, 1)
+  left = titles.size
   expect grid.places.size == top + rows.size and grid.width() == left + columns.size
 
   beside = List.filled_by(rows.size, y => distinct(List.filled_by(left, x => grid.at(top + y, x))))
@@ -175,14 +235,13 @@ fn check_table(keys: [[Digit; 3]], down: [Choice], across: [Choice]) {
     List.filled_by(columns.size, x => distinct(List.filled_by(top, y => grid.at(y, left + x))))
   check_headings(rows, beside)
   check_headings(columns, above)
-  check_corner(grid, if down.is_empty() { [Title.empty] } else { down.map(choice => choice.title) })
+  check_corner(grid, titles)
   check_nesting(grid, beside, above)
 
   for y, row in rows {
     for x, column in columns {
       cell = grid.at(top + y, left + x)
-      numbers = row.numbers.filter(number => column.numbers.has(number))
-      expect cell.text == if numbers.is_empty() { "" } else { "{numbers}" }
+      expect cell.text == (figure_of(row, column) else "")
       expect not cell.is_heading and cell.width == 1 and cell.height == 1
       expect cell.is_total == (row.path + column.path).any(heading => heading.key is none)
       expect cell.names(beside[y] + above[x])
@@ -221,4 +280,32 @@ test "blank labels and NULs agree with the model, on outer and inner levels of b
   ]
 
   check_table([[0, 0, 0], [0, 1, 0], [1, 1, 0], [1, 2, 0], [2, 0, 0]], side, side)
+}
+
+test "any table of measures agrees with the model" (
+  keys: List<[Digit; 3]>,
+  down: Side,
+  across: Side,
+  content: Content,
+) {
+  check_table(keys, down, across, content)
+}
+
+test "measures agree with the model on either side, however many levels it has" {
+  side: List<Choice> = [
+    Choice { field: 0, order: :ascending, total: each(Place.all), wording: :missing },
+    Choice { field: 1, order: :descending, total: each(Place.all) },
+  ]
+
+  content = Content {
+    measures: [
+      Measure { wording: :missing },
+      Measure { wording: :nuls },
+      Measure { wording: :nuls },
+    ],
+    title: each(none, some(Title.region), some(Title.spaces)),
+  }
+
+  depth = each(0..=2)
+  check_table([[0, 0, 0], [0, 1, 0], [1, 1, 0]], side[..depth], side[..depth], content)
 }
