@@ -74,50 +74,56 @@ pub fn Axis.has_lines_of_size(self, size: Size) -> Bool {
   size == @levels.size or (size < @levels.size and @levels[size].total is not :omitted)
 }
 
-// Sorts some records into the lines that they count toward. A line that has none is left out.
-fn Axis.group(self, records: [Int]) -> Map<Path, List<Int>> {
+// Sorts some records into the paths of these sizes that they're under. A path that has none is left
+// out.
+fn Axis.group(self, records: [Int], sizes: [Int]) -> Map<Path, List<Int>> {
+  proved require sizes.all_distinct(size => size)
   claim every _, group in result { not group.is_empty() }
   claim every path: Path {
-    (result.get(path) else [])
-      == if @has_lines_of_size(path.size) { @under(records, path) } else { [] }
+    (result.get(path) else []) == if sizes.has(path.size) { @under(records, path) } else { [] }
   }
 
   var groups = Map<Path, List<Int>>()
   for at, record in records {
     invariant every path: Path {
       (groups.get(path) else [])
-        == if @has_lines_of_size(path.size) { @under(records[..at], path) } else { [] }
+        == if sizes.has(path.size) { @under(records[..at], path) } else { [] }
     }
 
-    for size in 0..@levels.size + 1 {
+    for done, size in sizes {
       invariant every path: Path {
         (groups.get(path) else [])
-          == if @has_lines_of_size(path.size) {
+          == if sizes.has(path.size) {
             @under(records[..at], path)
-              + if path.size < size and @is_under(record, path) { [record] } else { [] }
+              + if sizes[..done].has(path.size) and @is_under(record, path) { [record] } else { [] }
           } else {
             []
           }
       }
 
-      if @has_lines_of_size(size) {
-        groups.get_or_insert(@paths[record][..size], []).push(record)
-      }
+      groups.get_or_insert(@paths[record][..size], []).push(record)
     }
   }
 
   groups
 }
 
-// Returns, for each of the lines, those of the records that are under it.
-pub fn Axis.share_out(self, records: [Int], lines: [Line]) -> List<List<Int>> {
-  claim result.size == lines.size
-  claim every at, line in lines {
-    if @has_lines_of_size(line.path.size) { result[at] == @under(records, line.path) }
-  }
+// Returns, for each of the paths, those of the records that are under it. They needn't be the paths
+// of lines that are shown.
+pub fn Axis.share_out(self, records: [Int], paths: [Path]) -> List<List<Int>> {
+  claim result.size == paths.size
+  claim every at, path in paths { result[at] == @under(records, path) }
 
-  groups = @group(records)
-  lines.map(line => groups.get(line.path) else [])
+  var sizes = List<Int>()
+  for path in paths { sizes.push_unique(path.size) }
+  groups = @group(records, sizes)
+  paths.map(path => groups.get(path) else [])
+}
+
+// Returns a line for each of the paths, whether or not it's one that's shown.
+pub fn Axis.lines_at(self, paths: [Path]) -> List<Line> {
+  shares = @share_out(List.filled_by(@paths.size, record => record), paths)
+  List.filled_by(paths.size, at => Line { path: paths[at], records: shares[at] })
 }
 
 // Returns the lines in the order that they're shown.
@@ -151,7 +157,9 @@ pub fn Axis.lines(self) -> List<Line> {
   // The first record is under its own path, so there's a line if there's a record.
   prove if not @paths.is_empty() { @under(all, @paths[0]).has(0) }
 
-  var lines = @group(records).map((path, records_under) => Line { path, records: records_under })
+  sizes = List.filled_by(@levels.size + 1, size => size).filter(size => @has_lines_of_size(size))
+  var lines =
+    @group(records, sizes).map((path, records_under) => Line { path, records: records_under })
   proof sort_keys_are_ordered(self, lines)
   lines.sort_by(line => @sort_key(line.path))
   proof sorting_groups_paths(self, lines.map(line => line.path))

@@ -9,6 +9,7 @@
 pub module
 
 import markup
+import ./base { reaches_of, widen }
 import ./figures { combine_cells }
 import ./headings { Headings }
 import ./layout { Layout, max_colspan, max_rowspan }
@@ -17,6 +18,7 @@ import ./percentage
 import ./render
 import ./side { Side }
 
+pub type Base = base.Base
 pub type Order = level.Order
 pub type Total = level.Total
 
@@ -149,6 +151,38 @@ pub fn Measures.add<R, V: Copy, F: Owned, E>(
 ) fails E {
   figures = combine_cells(@down.lines, @across.lines, @across.axis, @records.map(value), combine)
   texts = figures.map(row => row.map(figure => figure.map(format)))
+  @added.push(Measure { name, texts })
+}
+
+// Adds a measure whose `format` is given each figure and then its base, as `percent` expects. The
+// base is combined from the records of the cell's `:row`, of its `:column`, from `:all` of them,
+// from those of its column under its `:parent_row`, or from those of its row under its
+// `:parent_column`. `combine` is called once for each figure, and once for each base, however many
+// cells share it.
+pub fn Measures.add_with_base<R, V: Copy, F: Owned, E>(
+  edit self,
+  take name: Text,
+  value: fn(R) -> V fails E,
+  combine: fn([V]) -> F fails E,
+  base: Base,
+  format: fn(F, F) -> Text fails E,
+) fails E {
+  values = @records.map(value)
+  figures = combine_cells(@down.lines, @across.lines, @across.axis, values, combine)
+  (row_reach, column_reach) = reaches_of(base)
+  rows = widen(@down.axis, @down.lines, row_reach)
+  columns = widen(@across.axis, @across.lines, column_reach)
+  wholes = combine_cells(rows.lines, columns.lines, @across.axis, values, combine)
+  texts = List.filled_by(@down.lines.size, row => {
+    List.filled_by(@across.lines.size, column => {
+      figures[row][column].map(figure => {
+        whole = wholes[rows.positions[row]][columns.positions[column]]
+          else panic("a base has at least its cell's records")
+        format(figure, whole)
+      })
+    })
+  })
+
   @added.push(Measure { name, texts })
 }
 

@@ -11,8 +11,9 @@ pub fn combine_cells<V: Copy, F: Owned, E>(
   values: [V],
   combine: fn([V]) -> F fails E,
 ) -> List<List<F?>> fails E {
+  paths = columns.map(column => column.path)
   rows.map(row => {
-    across.share_out(row.records, columns).map(own => {
+    across.share_out(row.records, paths).map(own => {
       if own.is_empty() { none } else { some(combine(own.map(record => values[record]))) }
     })
   })
