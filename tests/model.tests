@@ -1,6 +1,6 @@
 // Compares the markup, as a browser would read it, with a slow model that's written from the spec.
 
-import crosstab { Crosstab, Order, Table }
+import crosstab { Base, Crosstab, Order, Table }
 import ./browser { Cell, Grid, read_table }
 
 // There are few keys, so that records often share them.
@@ -36,9 +36,9 @@ table Wording | labels: [Str; 4]                 | read_as: [Str; 4] {
 }
 
 // A measure is named by one of a wording's labels for keys.
-data Measure { wording: Wording = :digits, name: Digit = 0 }
+data Measure { wording: Wording = :digits, name: Digit = 0, base: Base? = none }
 
-type Measures = List<Measure> where it.size <= 3
+type Measures = List<Measure> where it.size <= 5
 
 // With no measures, it's a plain table. The names go down the side if they have a title.
 data Content { measures: Measures = [], title: Title? = none }
@@ -51,14 +51,21 @@ fn heading_of(choice: Choice, key: Int?) -> Heading {
   Heading { key, label: choice.wording.labels[at], text: choice.wording.read_as[at] }
 }
 
-// A row or a column, with the numbers of its records, and the position of its measure if it has
-// one.
-data Leaf { path: List<Heading>, numbers: List<Int>, measure: Int? = none }
+// A row or a column, with the numbers of its records and of its parent's, and the position of its
+// measure if it has one.
+data Leaf { path: List<Heading>, numbers: List<Int>, parent: List<Int>, measure: Int? = none }
 
-fn leaves(all: [Record], records: [Record], side: [Choice], path: [Heading]) -> List<Leaf> {
+// `parent` has the numbers of the records from before the path's last key narrowed them.
+fn leaves(
+  all: [Record],
+  records: [Record],
+  side: [Choice],
+  path: [Heading],
+  parent: [Int],
+) -> List<Leaf> {
   if records.is_empty() { return [] }
   numbers = records.map(record => record.number)
-  choice = side.first() else return [Leaf { path, numbers }]
+  choice = side.first() else return [Leaf { path, numbers, parent }]
   keys: List<Int> = match choice.order {
     :ascending => [0, 1, 2]
     :descending => [2, 1, 0]
@@ -71,10 +78,11 @@ fn leaves(all: [Record], records: [Record], side: [Choice], path: [Heading]) -> 
       records.filter(record => record.keys[choice.field] == key),
       side[1..],
       path + [heading_of(choice, key)],
+      numbers,
     )
   })
 
-  total = Leaf { path: path + [heading_of(choice, none)], numbers }
+  total = Leaf { path: path + [heading_of(choice, none)], numbers, parent }
   match choice.total {
     :omitted => children
     :first => [total] + children
@@ -85,12 +93,13 @@ fn leaves(all: [Record], records: [Record], side: [Choice], path: [Heading]) -> 
 // Each leaf becomes one for each measure on its side. A side with no levels and no measures has one
 // heading.
 fn model(records: [Record], side: [Choice], measures: [Measure]) -> List<Leaf> {
+  numbers = records.map(record => record.number)
   if measures.is_empty() {
     only = Heading { key: 0, label: "Total", text: "Total" }
-    return leaves(records, records, side, if side.is_empty() { [only] } else { [] })
+    return leaves(records, records, side, if side.is_empty() { [only] } else { [] }, numbers)
   }
 
-  leaves(records, records, side, []).flat_map(leaf => {
+  leaves(records, records, side, [], numbers).flat_map(leaf => {
     List.filled_by(measures.size, at => {
       Leaf { ..leaf, path: leaf.path + [name_of(measures[at], at)], measure: at }
     })
@@ -117,7 +126,8 @@ fn key_of(choice: Choice, record: Record) -> Text {
   choice.wording.labels[record.keys[choice.field]]
 }
 
-// Each figure lists the records that it was combined from, after its measure's position.
+// Each figure lists the records that it was combined from, after its measure's position. So does
+// each base.
 fn tabulated(records: [Record], down: [Choice], across: [Choice], content: Content) -> Table<Text> {
   var sheet = Crosstab(records)
   for choice in down {
@@ -140,17 +150,41 @@ fn tabulated(records: [Record], down: [Choice], across: [Choice], content: Conte
   var measures = sheet.measures()
   for at, measure in content.measures {
     name = name_of(measure, at).label
-    measures.add(name, record => record.number, numbers => "{numbers}", figure => "{at}: {figure}")
+    if measure.base is some(base) {
+      measures.add_with_base(
+        name,
+        record => record.number,
+        numbers => "{numbers}",
+        base,
+        (figure, whole) => "{at}: {figure} of {whole}",
+      )
+    } else {
+      measures.add(
+        name,
+        record => record.number,
+        numbers => "{numbers}",
+        figure => "{at}: {figure}",
+      )
+    }
   }
 
   measures.tabulate(if content.title is some(title) { :down(title.text) } else { :across })
 }
 
-fn figure_of(row: Leaf, column: Leaf) -> Text? {
+fn figure_of(row: Leaf, column: Leaf, all: [Record], measures: [Measure]) -> Text? {
   numbers = row.numbers.filter(number => column.numbers.has(number))
   if numbers.is_empty() { return none }
   at = row.measure else column.measure else return "{numbers}"
-  "{at}: {numbers}"
+  base = measures[at].base else return "{at}: {numbers}"
+  whole: List<Int> = match base {
+    :row => row.numbers
+    :column => column.numbers
+    :all => all.map(record => record.number)
+    :parent_row => column.numbers.filter(number => row.parent.has(number))
+    :parent_column => row.numbers.filter(number => column.parent.has(number))
+  }
+
+  "{at}: {numbers} of {whole}"
 }
 
 fn distinct(cells: [Cell]) -> List<Cell> {
@@ -221,7 +255,8 @@ fn check_table(
   if titles.is_empty() { titles.push(:empty) }
 
   figures = tabulated(records, down, across, content)
-  expect figures.figures == rows.map(row => columns.map(column => figure_of(row, column)))
+  expect figures.figures
+    == rows.map(row => columns.map(column => figure_of(row, column, records, content.measures)))
   expect figures.rows == rows.map(row => row.path.map(heading => heading.label))
   expect figures.columns == columns.map(column => column.path.map(heading => heading.label))
 
@@ -241,7 +276,7 @@ fn check_table(
   for y, row in rows {
     for x, column in columns {
       cell = grid.at(top + y, left + x)
-      expect cell.text == (figure_of(row, column) else "")
+      expect cell.text == (figure_of(row, column, records, content.measures) else "")
       expect not cell.is_heading and cell.width == 1 and cell.height == 1
       expect cell.is_total == (row.path + column.path).any(heading => heading.key is none)
       expect cell.names(beside[y] + above[x])
@@ -308,4 +343,21 @@ test "measures agree with the model on either side, however many levels it has" 
 
   depth = each(0..=2)
   check_table([[0, 0, 0], [0, 1, 0], [1, 1, 0]], side[..depth], side[..depth], content)
+}
+
+test "every base agrees with the model, whichever totals are shown and wherever the names are" {
+  keys: List<[Digit; 3]> = [[2, 0, 1], [0, 0, 1], [0, 0, 0], [0, 1, 1], [2, 1, 2], [0, 0, 1]]
+  side: List<Choice> = [
+    Choice { field: 0, order: :ascending, total: each(Place.omitted, Place.last) },
+    Choice { field: 1, order: :descending, total: each(Place.omitted, Place.first) },
+    Choice { field: 2, order: :as_found, total: each(Place.omitted, Place.last) },
+  ]
+
+  bases: List<Base> = [:row, :column, :all, :parent_row, :parent_column]
+  content = Content {
+    measures: bases.map(base => Measure { base }),
+    title: each(none, some(Title.region)),
+  }
+
+  check_table(keys, side[..each(0, 3)], side.reversed()[..each(0, 2)], content)
 }
