@@ -1,7 +1,7 @@
 // Prints a web page of sales, by region and city down the side and by year and quarter across the
-// top.
+// top. A second table has several measures side by side, one of them a share.
 
-import crosstab { Crosstab, Labeled }
+import crosstab { Crosstab, Labeled, decimal_percent }
 import markup
 
 type Usd = Decimal(2)
@@ -37,7 +37,30 @@ fn sales_table() -> Html {
   sums.html("sales", sum => sum.text().with_commas(), caption: "Sales in dollars")
 }
 
+fn measures_table() -> Html {
+  var sheet = Crosstab(sales)
+  sheet.add_rows("Region", sale => sale.region, total: :last("All regions"))
+  sheet.add_rows("City", sale => sale.city, total: :last("Subtotal"))
+  sheet.add_columns(sale => sale.year, total: :last("All years"))
+
+  var measures = sheet.measures()
+  measures.add("Revenue", sale => sale.amount, all => all.sum(), sum => sum.text().with_commas())
+  measures.add("Sales", _ => 1, ones => ones.size, count => "{count}")
+  measures.add_with_base(
+    "Share",
+    sale => sale.amount,
+    all => all.sum(),
+    :parent_row,
+    decimal_percent,
+  )
+  measures.tabulate().html(
+    "measures",
+    text => text,
+    caption: "Each city's share of its region, and each region's of the whole",
+  )
+}
+
 fn main() {
-  page: Html = "<!doctype html><html lang='en'><meta charset='utf-8'><title>Sales</title>{style}{sales_table()}"
+  page: Html = "<!doctype html><html lang='en'><meta charset='utf-8'><title>Sales</title>{style}{sales_table()}{measures_table()}"
   Console.print(page.text())
 }
