@@ -74,6 +74,22 @@ pub fn Axis.has_lines_of_size(self, size: Size) -> Bool {
   size == @levels.size or (size < @levels.size and @levels[size].total is not :omitted)
 }
 
+fn Axis.line_sizes(self) -> List<Int> {
+  claim result.all_distinct(size => size)
+  claim every size: Size { result.has(size) == @has_lines_of_size(size) }
+
+  var sizes = List<Int>()
+  for size in 0..@levels.size + 1 {
+    invariant every other: Size {
+      sizes.has(other) == (other < size and @has_lines_of_size(other))
+    }
+
+    if @has_lines_of_size(size) { sizes.push(size) }
+  }
+
+  sizes
+}
+
 // Sorts some records into the paths of these sizes that they're under. A path that has none is left
 // out.
 fn Axis.group(self, records: [Int], sizes: [Int]) -> Map<Path, List<Int>> {
@@ -115,14 +131,26 @@ pub fn Axis.share_out(self, records: [Int], paths: [Path]) -> List<List<Int>> {
   claim every at, path in paths { result[at] == @under(records, path) }
 
   var sizes = List<Int>()
-  for path in paths { sizes.push_unique(path.size) }
+  for at, path in paths {
+    invariant every done in 0..at { sizes.has(paths[done].size) }
+
+    sizes.push_unique(path.size)
+  }
+
   groups = @group(records, sizes)
   paths.map(path => groups.get(path) else [])
 }
 
 // Returns a line for each of the paths, whether or not it's one that's shown.
 pub fn Axis.lines_at(self, paths: [Path]) -> List<Line> {
-  shares = @share_out(List.filled_by(@paths.size, record => record), paths)
+  claim result.size == paths.size
+  claim every at, line in result {
+    line.path == paths[at] and line.records == @under(range_list(0, @paths.size), line.path)
+  }
+
+  records = List.filled_by(@paths.size, record => record)
+  prove records == range_list(0, @paths.size)
+  shares = @share_out(records, paths)
   List.filled_by(paths.size, at => Line { path: paths[at], records: shares[at] })
 }
 
@@ -157,9 +185,8 @@ pub fn Axis.lines(self) -> List<Line> {
   // The first record is under its own path, so there's a line if there's a record.
   prove if not @paths.is_empty() { @under(all, @paths[0]).has(0) }
 
-  sizes = List.filled_by(@levels.size + 1, size => size).filter(size => @has_lines_of_size(size))
-  var lines =
-    @group(records, sizes).map((path, records_under) => Line { path, records: records_under })
+  var lines = @group(records, @line_sizes())
+    .map((path, records_under) => Line { path, records: records_under })
   proof sort_keys_are_ordered(self, lines)
   lines.sort_by(line => @sort_key(line.path))
   proof sorting_groups_paths(self, lines.map(line => line.path))

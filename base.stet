@@ -22,8 +22,24 @@ pub table reaches_of(base: Base) -> (Reach, Reach) {
 pub data Widened { lines: List<Line>, positions: List<Int> }
 
 pub fn widen(tree: Axis, lines: [Line], reach: Reach) -> Widened {
+  claim result.positions.size == lines.size and result.lines.all_distinct(line => line.path)
+  claim every at, position in result.positions {
+    0 <= position < result.lines.size
+      and result.lines[position].path == reached(lines[at].path, reach)
+  }
+
+  claim every line in result.lines {
+    line.records == tree.under(range_list(0, tree.paths.size), line.path)
+  }
+
   var paths = List<Path>(), position_of = Map<Path, Int>(), positions = List<Int>()
   for line in lines {
+    invariant every known, at in position_of { 0 <= at < paths.size and paths[at] == known }
+    invariant every at, known in paths { position_of.get(known) == at }
+    invariant every at, position in positions {
+      0 <= position < paths.size and paths[position] == reached(lines[at].path, reach)
+    }
+
     path = reached(line.path, reach)
     if not position_of.has(path) {
       position_of[path] = paths.size

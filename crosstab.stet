@@ -97,6 +97,8 @@ fn table_of<F: Owned>(
   row_names: [Text] = [],
   column_names: [Text] = [],
 ) -> Table<F> {
+  proved require down.axis.levels.size <= max_levels, across.axis.levels.size <= max_levels
+
   Table {
     rows: down.labels(row_names),
     columns: across.labels(column_names),
@@ -120,12 +122,14 @@ pub type Names = across | down(Text)
 // The measures to show in one table. Each is worked out and formatted as it's added, so their types
 // may differ. It borrows the records.
 pub type Measures<R> {
-  internal records: [R],
+  internal readonly records: [R],
   internal readonly titles: List<Text>,
   internal readonly down: Side,
   internal readonly across: Side,
   internal readonly added: List<Measure> = [],
 }
+  claim @down.axis.levels.size <= max_levels and @across.axis.levels.size <= max_levels
+  claim @down.axis.paths.size == @records.size and @across.axis.paths.size == @records.size
 
 // `texts[row][column]` is none where there are no records.
 internal data Measure { name: Text, texts: List<List<Text?>> }
@@ -202,7 +206,10 @@ pub fn Measures.tabulate(self, names: Names = :across) -> Table<Text> {
       table_of(@down, @across, @titles, texts, column_names: labels)
     }
     :down(title) => {
-      texts = List.filled_by(@down.lines.size * count, at => @added[at % count].texts[at / count])
+      texts = List.filled_by(@down.lines.size * count, at => {
+        List.filled_by(@across.lines.size, column => @added[at % count].texts[at / count][column])
+      })
+
       table_of(@down, @across, @titles + [title], texts, row_names: labels)
     }
   }

@@ -58,7 +58,11 @@ fn levels_of_keys(depth: Size, has_names: Bool) -> Int {
 }
 
 // The number of levels, not counting the names.
-pub fn Headings.key_depth(self) -> Int { levels_of_keys(@depth, @has_names) }
+pub fn Headings.key_depth(self) -> Int {
+  claim result + (if @has_names { 1 } else { 0 }) == @depth
+
+  levels_of_keys(@depth, @has_names)
+}
 
 pub fn Headings.is_total(self, line: Size) -> Bool { @paths[line].size < @key_depth() }
 

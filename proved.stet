@@ -3,8 +3,10 @@
 // used.
 
 import ./axis { Axis }
-import ./crosstab { Crosstab, Order, Table, Total }
+import ./crosstab { Base, Crosstab, Measure, Measures, Order, Table, Total }
+import ./headings { Headings }
 import ./level { Level, is_found_before }
+import ./side { Side }
 
 pub data Sale { year: Int, amount: Int }
 
@@ -63,6 +65,12 @@ pub fn values_in_each_cell(sheet: Crosstab<Int>) -> Table<List<Int>> {
     result.layout.head_height() == max(across.levels.size, 1)
   }
 
+  // No level is taken for one of names. The lone "Total" goes where they would.
+  claim result.layout.down.has_names == down.levels.is_empty()
+  claim if not sheet.records.is_empty() {
+    result.layout.across.has_names == across.levels.is_empty()
+  }
+
   // Each figure comes from just the records that are under both its row and its column, and is none
   // exactly if there aren't any.
   claim every row, row_path in result.layout.down.paths {
@@ -89,4 +97,140 @@ pub fn values_in_each_cell(sheet: Crosstab<Int>) -> Table<List<Int>> {
 
 spec fn are_labels_on(side: Axis, labels: [Text], path: [Int]) -> Bool {
   if side.levels.is_empty() { labels == ["Total"] } else { side.are_labels_of(labels, path) }
+}
+
+// Measures have the rows and columns that a plain table of the same levels has.
+pub fn start_measures(sheet: Crosstab<Int>) -> Measures<Int> {
+  claim result.records == sheet.records and result.added.is_empty()
+  claim result.down.axis == Axis(sheet.row_levels, sheet.records.size)
+  claim result.across.axis == Axis(sheet.column_levels, sheet.records.size)
+
+  sheet.measures()
+}
+
+// A measure's texts come from just their cells' own records, and the other measures stay as they
+// were.
+pub fn add_values(edit measures: Measures<Int>, name: Text) {
+  claim adds_measure(old measures, measures, name)
+  claim every y, row in measures.down.lines {
+    every x, column in measures.across.lines {
+      own = values_under(measures, row.path, column.path)
+      match measures.added[measures.added.size - 1].texts[y][x] {
+        none => own.size == 0
+        some(text) => own.size > 0 and text == listed(own)
+      }
+    }
+  }
+
+  measures.add(name, record => record, values => copy values, values => listed(values))
+}
+
+// So do its bases. They depend only on the cell's keys, and not on which other lines are shown.
+pub fn add_values_with_base(edit measures: Measures<Int>, name: Text, base: Base) {
+  claim adds_measure(old measures, measures, name)
+  claim every y, row in measures.down.lines {
+    every x, column in measures.across.lines {
+      own = values_under(measures, row.path, column.path)
+      whole = match base {
+        :row => values_under(measures, row.path, [])
+        :column => values_under(measures, [], column.path)
+        :all => values_under(measures, [], [])
+        :parent_row => values_under(measures, parent_of(row.path), column.path)
+        :parent_column => values_under(measures, row.path, parent_of(column.path))
+      }
+
+      match measures.added[measures.added.size - 1].texts[y][x] {
+        none => own.size == 0
+        some(text) => own.size > 0 and text == compared(own, whole)
+      }
+    }
+  }
+
+  prove every row in measures.down.lines {
+    row.records == measures.down.axis.under(range_list(0, measures.records.size), row.path)
+  }
+
+  measures.add_with_base(
+    name,
+    record => record,
+    values => copy values,
+    base,
+    (own, whole) => compared(own, whole),
+  )
+}
+
+fn listed(values: [Int]) -> Text { "{values}" }
+
+fn compared(values: [Int], whole: [Int]) -> Text { "{values} of {whole}" }
+
+spec fn values_under(measures: Measures<Int>, row: [Int], column: [Int]) -> [Int] {
+  in_row = measures.down.axis.under(range_list(0, measures.records.size), row)
+  measures.across.axis.under(in_row, column).map(at => measures.records[at])
+}
+
+spec fn parent_of(path: [Int]) -> [Int] { path[..max(path.size - 1, 0)] }
+
+spec fn adds_measure(before: Measures<Int>, after: Measures<Int>, name: Text) -> Bool {
+  last = after.added.last() else return false
+  after.added == before.added + [last]
+    and last.name == name
+    and after.records == before.records
+    and after.down == before.down
+    and after.across == before.across
+}
+
+// Each column becomes one for each measure, in order, with that measure's name and its texts.
+pub fn names_across(measures: Measures<Int>) -> Table<Text> {
+  spec count = measures.added.size
+
+  claim has_each_line(measures.down, result.rows, result.layout.down)
+  claim has_each_measure(measures.across, measures.added, result.columns, result.layout.across)
+  claim result.figures.size == result.rows.size
+  claim every y, row in result.figures {
+    row.size == result.columns.size
+      and every x, text in row { text == measures.added[x % count].texts[y][x / count] }
+  }
+
+  measures.tabulate(names: :across)
+}
+
+// The same texts are shown if the names go down the side.
+pub fn names_down(measures: Measures<Int>, title: Text) -> Table<Text> {
+  spec count = measures.added.size
+
+  claim has_each_measure(measures.down, measures.added, result.rows, result.layout.down)
+  claim has_each_line(measures.across, result.columns, result.layout.across)
+  claim result.figures.size == result.rows.size
+  claim every y, row in result.figures {
+    row.size == result.columns.size
+      and every x, text in row { text == measures.added[y % count].texts[y / count][x] }
+  }
+
+  measures.tabulate(names: :down(title))
+}
+
+spec fn has_each_line(side: Side, labels: [List<Text>], headings: Headings) -> Bool {
+  headings.paths == side.lines.map(line => line.path)
+    and labels.size == side.lines.size
+    and (side.lines.is_empty() or headings.depth == max(side.axis.levels.size, 1))
+    and (side.lines.is_empty() or headings.has_names == side.axis.levels.is_empty())
+    and every at, line in side.lines { are_labels_on(side.axis, labels[at], line.path) }
+}
+
+spec fn has_each_measure(
+  side: Side,
+  measures: [Measure],
+  labels: [List<Text>],
+  headings: Headings,
+) -> Bool {
+  count = measures.size
+  count > 0
+    and labels.size == headings.paths.size == side.lines.size * count
+    and (side.lines.is_empty()
+      or (headings.has_names and headings.depth == side.axis.levels.size + 1))
+    and every at, own in labels {
+      headings.paths[at] == side.lines[at / count].path
+        and own.last() == measures[at % count].name
+        and side.axis.are_labels_of(own[..own.size - 1], headings.paths[at])
+    }
 }

@@ -13,7 +13,7 @@ stet add "$package" local/crosstab | grep 'may use Html' >grant
 cat grant >>package.stet
 
 cat >src/main.stet <<'END'
-import local/crosstab { Crosstab, Table }
+import local/crosstab { Crosstab, Table, decimal_percent }
 import time
 
 type Usd = Decimal(2)
@@ -30,7 +30,19 @@ pub fn count(sales: [Sale]) -> Table<Int> {
   sheet.tabulate(_ => 1, ones => ones.size)
 }
 
-fn main() { Console.print("{count([]).figures}") }
+pub fn report(sales: [Sale]) -> Table<Text> {
+  claim result.rows.size == result.figures.size
+  claim every row in result.figures { row.size == result.columns.size }
+
+  var sheet = Crosstab(sales)
+  sheet.add_rows("Day", sale => sale.day)
+  var measures = sheet.measures()
+  measures.add("Sales", _ => 1, ones => ones.size, size => "{size}")
+  measures.add_with_base("Share", sale => sale.price, all => all.sum(), :all, decimal_percent)
+  measures.tabulate(names: :down("Measure"))
+}
+
+fn main() { Console.print("{count([]).figures} {report([]).figures}") }
 END
 
 stet prove
