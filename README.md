@@ -1,5 +1,5 @@
 # crosstab
-A Stet package that arranges records into an HTML table with nested row and column headings. It builds both heading trees, leaves out empty branches, places totals where you ask, merges headings over their children, and has each cell name its headings for screen readers.
+A Stet package that arranges records into an HTML table with nested row and column headings. It builds both heading trees, leaves out empty branches, places totals where you ask, merges headings over their children, and has each cell name its headings for screen readers. A table can show several measures side by side, and shares of a total.
 
 ## Using it
 Add it with `stet add PATH/TO/crosstab local/crosstab`. It writes markup, so put the line `may use Html` below its entry in your package.stet.
@@ -65,6 +65,58 @@ demo/main.stet prints a whole page, with styles. Build it with `stet build demo/
 - **Styles** can use the class `crosstab` on the table, and `total` on totals and their headings. A cell with no records matches `tbody td:empty`. Without `tbody`, so does a corner that has no title.
 - If one of your functions fails, the call fails in the same way.
 
+## Several measures, and shares
+Each measure has its own name, value, way to combine and format, so their types may differ. With `percent` added to the import, and the same `sales`:
+
+```stet
+fn main() {
+  var sheet = Crosstab(sales)
+  sheet.add_rows("Region", sale => sale.region)
+  sheet.add_rows("City", sale => sale.city, total: :last("Subtotal"))
+
+  var measures = sheet.measures()
+  measures.add("Revenue", sale => sale.amount, all => all.sum(), sum => sum.with_commas())
+  measures.add("Sales", _ => 1, ones => ones.size, count => "{count}")
+  measures.add_with_base("Share", sale => sale.amount, all => all.sum(), :parent_row, percent)
+  Console.print(measures.tabulate().html("report", text => text).text())
+}
+```
+
+```text
++--------+----------+---------+-------+--------+
+| Region | City     | Revenue | Sales | Share  |
++--------+----------+---------+-------+--------+
+| North  | Bergen   |     300 |     1 |  20.0% |
+|        | Oslo     |   1,200 |     1 |  80.0% |
+|        | Subtotal |   1,500 |     2 |  42.9% |
++--------+----------+---------+-------+--------+
+| South  | Rome     |   2,000 |     1 | 100.0% |
+|        | Subtotal |   2,000 |     1 |  57.1% |
++--------+----------+---------+-------+--------+
+```
+
+| Call | What it does |
+|-|-|
+| `sheet.measures()` | Starts a list of measures, for the levels that the sheet has so far. |
+| `measures.add(name, value, combine, format)` | Adds a measure after the others. |
+| `measures.add_with_base(name, value, combine, base, format)` | Adds one whose `format` is given the figure and its base, to show a share, a difference or an index. |
+| `measures.tabulate(names:)` | Returns a `Table<Text>`. Its `figures` are the formatted texts, so its `html` only needs `text => text`. Its `rows` or `columns` have the names last. |
+| `percent`, `decimal_percent` | Format two Ints, or two Decimals, as in `66.7%`. Halves round away from zero, and a base of zero gives `n/a`. |
+
+**`names`** is `:across` (the default) or `:down(title)`. The names are the innermost headings on that side, so each of its columns or rows, totals included, becomes one for each measure. A blank name reads `(blank)`.
+
+**`base`** says which records the base is combined from, in their original order. It's the same whether or not any total is shown.
+
+| `base` | Its records |
+|-|-|
+| `:row` | Those of the cell's row, in all columns. |
+| `:column` | Those of its column, in all rows. |
+| `:all` | All the records. |
+| `:parent_row` | Those of its column that are under its row's parent. |
+| `:parent_column` | Those of its row that are under its column's parent. |
+
+Dropping a row's or column's innermost key gives its parent. So Oslo's is North, and that of North's subtotal is all regions. A grand total is its own parent.
+
 ## What's proved
 Of the rows, columns and figures:
 - A level groups two records together exactly if their keys are equal, and each heading's label, before any stand-in, is its own key's text. Adding a level leaves the others as they were.
@@ -73,12 +125,18 @@ Of the rows, columns and figures:
 - Each figure, totals included, is combined from exactly the records under its row and its column, each once and in order. There's no figure exactly if there are no such records.
 - `table.rows` and `table.columns` are in step with `table.figures`. Each has its own records' labels, and then a total's label if it's a total.
 
+Of measures:
+- They start from the same rows and columns. Each one on the names' side becomes one for each measure, in order, with that measure's name after its labels and that measure's texts. The texts are the same on either side.
+- A measure's format is given the figure of exactly its cell's records, and the base of exactly the records listed above, each once and in order. There's no text exactly if the cell has no records.
+- Adding a measure leaves the others as they were.
+- A percentage's number of tenths is exactly rounded, with halves away from zero. Its text is `n/a` exactly if the base is zero, and is never `-0.0%`. Writing its digits is only tested, and so is `decimal_percent`.
+
 Of the layout that the markup is written from:
-- If there are any records, it has one column of headings for each level of rows, and one row for each level of columns.
+- If there are any records, it has one column of headings for each level of rows, and one row for each level of columns. The names have one more, the last, where each covers one place.
 - Counting spans, its cells cover every place in every row, with no overlaps, and each row lists its cells from left to right.
 - No cell spans more than 1,000 columns or 65,534 rows, which is where a browser would cut it.
 - A heading spans all of its children and nothing else. It's split only after a piece that has reached that limit.
-- Each cell points to the title, label or figure of the places that it covers.
+- Each cell points to the title, label, name or figure of the places that it covers.
 - A data cell's headings are exactly those to its left and above it. A heading's are exactly those that it's nested in, or the piece where it begins if one is split. None is named twice.
 - Cells that begin in different places get different ids.
 
@@ -89,20 +147,23 @@ Of the text that's chosen for the markup, before it's escaped:
 Where the proofs stop:
 - They cover calls that return, and don't show that a call can't panic.
 - The ones about keys hold for the key types that this project uses: integers, text and `Labeled<Int>`.
-- The ones about `add_rows` and `add_columns` are for one key function, which reads an Int field. Those about a `Table`'s rows, columns, figures and number of levels are for Int records, each its own value, with a `combine` that keeps all it's given. Both are in proved.stet. Other types run the same code.
+- The ones about `add_rows` and `add_columns` are for one key function, which reads an Int field. Those about a `Table`'s rows, columns, figures and number of levels are for Int records, each its own value, with a `combine` that keeps all it's given. So are those about measures, with a `format` that prints all it's given. They're all in proved.stet. Other types run the same code.
 - None is about the finished HTML.
 
 ## What's only tested
 Writing the layout as HTML is only tested. That covers the elements, the caption, the titles, escaping, empty cells, and the spans, ids, `scope`, `headers` and classes as they appear in the markup. It also covers which headings count as totals, that every heading gets its stand-in and nothing else changes for it, and that no NUL gets into the markup. Also only tested are showing a `Labeled` key as its label, the order in which a cell names its headings, that a row heading names its title, how often your functions are called, and passing on their failures.
 
 The tests in tests/ read the markup back as a browser would place it. No real browser or screen reader is involved.
-- model.tests compares generated tables with a slow model.
+- model.tests compares generated tables with a slow model, with and without measures and bases.
+- measures.tests, shares.tests and percent.tests have worked examples, and count the calls of your functions.
 - limits.tests has tables that pass HTML's limits on spans, and tries the limits on levels.
 - readable.tests has blank labels, and keys that differ only by a NUL.
 - text.tests puts generated text everywhere that yours can go.
 - types.tests has dates and decimals as keys, and figures that are optional.
 
-test/large.stet runs a million records into 70,000 rows, in about 1.5 seconds and 280 MB. test/importer.sh adds the package to a new project, and proves a user's own claims about a table.
+test/large.stet runs a million records into 70,000 rows, in about 1.5 seconds and 280 MB. test/large_measures.stet does that with three measures, two of them shares, which takes about four times as long and 700 MB. test/importer.sh adds the package to a new project, and proves a user's own claims about a table.
 
 ## What's checked at run time
-Each side can have at most 1,000 levels. Adding one more panics. The proof about the limits on spans rests on that check.
+Each side can have at most 1,000 levels, not counting the measures' names. Adding one more panics. The proof about the limits on spans rests on that check.
+
+`measures.tabulate` panics if no measure has been added.

@@ -5,6 +5,13 @@
 //     sheet.add_columns(sale => sale.year)
 //     figures = sheet.tabulate(sale => sale.amount, amounts => amounts.sum())
 //     page = figures.html("sales", sum => sum.with_commas())
+//
+// A table can also show several measures, and compare one with a base.
+//
+//     var measures = sheet.measures()
+//     measures.add("Sales", _ => 1, ones => ones.size, count => "{count}")
+//     measures.add_with_base("Share", sale => sale.amount, all => all.sum(), :column, percent)
+//     report = measures.tabulate().html("report", text => text)
 
 pub module
 
