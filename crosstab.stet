@@ -26,6 +26,7 @@ import ./render
 import ./side { Side }
 
 pub type Base = base.Base
+pub type Ids = render.Ids
 pub type Order = level.Order
 pub type Total = level.Total
 
@@ -39,7 +40,8 @@ Labeled<K> is Shown {
 }
 
 // The most levels on each side. A total's heading may have to span them all, and each heading names
-// all those outside it, so the markup grows with the square of their number.
+// all those outside it, so the markup grows with the square of their number, or with its cube if
+// the ids are named.
 const max_levels = 1000
 
 // Some records, and the levels of headings to arrange them by. It borrows the records.
@@ -236,15 +238,22 @@ pub type Table<F: Owned> {
 // Returns a <table> element. `format` gives the text of each figure, and isn't called for a cell
 // that has no records. The headings' ids begin with `id_prefix`, so give each table on a page its
 // own. A blank label reads "(blank)", or "Total" if it's a total's, and a NUL is written as U+FFFD.
+//
+// With `ids: :named`, an id is made from labels, so that a page can link to it. Hyphens join the
+// prefix, "row", "col" or "title", and the labels from the outermost heading inward, as in
+// "sales-row-north-new-york". In a label, A to Z become lower case, a space becomes a hyphen, and
+// the rest is percent-encoded. If headings would share an id, the later ones add ":2", ":3" and so
+// on.
 pub fn Table.html<F: Owned, E>(
   self,
   id_prefix: Str,
   format: fn(F) -> Text fails E,
   caption: Str = "",
+  ids: Ids = :positional,
 ) -> Html fails E {
   figures = @figures.map(row => row.map(figure => figure.map(format)))
   contents = render.Contents { caption, titles: @titles, rows: @rows, columns: @columns, figures }
-  render.html(@layout, contents, id_prefix)
+  render.html(@layout, contents, id_prefix, ids)
 }
 
 // Formats a figure as a percentage of its base, as in "66.7%". It's rounded exactly, with halves

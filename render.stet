@@ -5,6 +5,11 @@ part proofs/render
 
 import markup
 import ./layout { Cell, Layout }
+import ./naming { NamedIds }
+
+// Whether a heading's id comes from its place, as in "sales-r2c1", or from its labels, as in
+// "sales-row-north-oslo".
+pub type Ids = positional | named
 
 // What's written in the table. `rows` and `columns` have the labels of each one's headings, with a
 // measure's name last.
@@ -16,11 +21,17 @@ pub data Contents {
   figures: [List<Text?>],
 }
 
-type Writer { layout: read Layout, contents: Contents, id_prefix: Text }
+type Writer { layout: read Layout, contents: Contents, id_prefix: Text, named_ids: NamedIds? }
 
-pub fn html(layout: Layout, contents: Contents, id_prefix: Str) -> Html {
+pub fn html(layout: Layout, contents: Contents, id_prefix: Str, ids: Ids) -> Html {
   // Spaces separate the ids in a `headers` attribute, so an id can't have one.
-  writer = Writer { layout, contents, id_prefix: id_prefix.percent_encode() }
+  prefix = id_prefix.percent_encode()
+  named_ids: NamedIds? = match ids {
+    :positional => none
+    :named => name_headings(layout, contents, prefix)
+  }
+
+  writer = Writer { layout, contents, id_prefix: prefix, named_ids }
   caption: Html = if contents.caption.is_empty() {
     ""
   } else {
@@ -30,6 +41,26 @@ pub fn html(layout: Layout, contents: Contents, id_prefix: Str) -> Html {
   head = writer.rows(0, layout.head_height())
   body = writer.rows(layout.head_height(), layout.height())
   "<table class=\"crosstab\">\n{caption}<thead>\n{head}</thead>\n<tbody>\n{body}</tbody>\n</table>"
+}
+
+// Goes in the markup's order, so that a shared name belongs to the first heading that has it.
+fn name_headings(layout: Layout, contents: Contents, prefix: Str) -> NamedIds {
+  var ids = NamedIds(prefix)
+  for row in 0..layout.height() {
+    for cell in layout.cells_in(row) {
+      match layout.role_of(cell) {
+        :title(level) if contents.titles[level].is_blank() => {}
+        :title(level) => ids.add(cell, "title", [contents.titles[level]])
+        :row_heading(line, level) => ids.add(cell, "row", contents.rows[line][..=level])
+        :column_heading(line, level) => ids.add(cell, "col", contents.columns[line][..=level])
+        :row_name(line) => ids.add(cell, "row", contents.rows[line])
+        :column_name(line) => ids.add(cell, "col", contents.columns[line])
+        :figure(_, _) => {}
+      }
+    }
+  }
+
+  ids
 }
 
 fn Writer.rows(self, start: Size, end: Size) -> List<Html> {
@@ -68,7 +99,11 @@ fn Writer.heading(self, cell: Cell, scope: Str, label: Str) -> Html {
   // A name under a total is styled like it, but doesn't stand for it.
   is_name = @layout.role_of(cell) is :row_name(_) | :column_name(_)
   text = heading_text(label, @layout.is_total(cell) and not is_name)
-  "<th id=\"{id_of(@id_prefix, cell)}\" scope=\"{scope}\" headers=\"{@headers(cell)}\" rowspan=\"{span(cell.rows.size())}\" colspan=\"{span(cell.columns.size())}\" class=\"{@class(cell)}\">{text}</th>"
+  "<th id=\"{@id(cell)}\" scope=\"{scope}\" headers=\"{@headers(cell)}\" rowspan=\"{span(cell.rows.size())}\" colspan=\"{span(cell.columns.size())}\" class=\"{@class(cell)}\">{text}</th>"
+}
+
+fn Writer.id(self, heading: Cell) -> Text {
+  if @named_ids is some(ids) { ids.by_cell[heading] } else { id_of(@id_prefix, heading) }
 }
 
 // A screen reader has nothing to say for a blank heading, so its figures would sound like those of
@@ -108,11 +143,7 @@ fn Writer.headers(self, cell: Cell) -> Text? {
     headings.push(@layout.cell_at(0, level))
   }
 
-  if headings.is_empty() {
-    none
-  } else {
-    headings.map(heading => id_of(@id_prefix, heading)).join(" ")
-  }
+  if headings.is_empty() { none } else { headings.map(heading => @id(heading)).join(" ") }
 }
 
 fn Writer.class(self, cell: Cell) -> Str? {
@@ -125,7 +156,7 @@ fn span(size: Int) -> Int? {
 
 fn id_of(prefix: Str, cell: Cell) -> Text { "{prefix}-r{cell.rows.start}c{cell.columns.start}" }
 
-// An id tells where its cell begins, so no two of a table's cells have the same one.
+// A positional id tells where its cell begins, so no two of a table's cells have the same one.
 pub proof fn ids_are_distinct(prefix: Str, a: Cell, b: Cell) {
   claim if id_of(prefix, a) == id_of(prefix, b) {
     a.rows.start == b.rows.start and a.columns.start == b.columns.start

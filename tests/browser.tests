@@ -30,6 +30,9 @@ pub fn Grid.at(self, row: Int, column: Int) -> read Cell { @cells[@places[row][c
 
 pub fn Grid.width(self) -> Int { @places[0].size }
 
+// All the ids, in the markup's order.
+pub fn Grid.ids(self) -> List<Text> { @cells.filter_map(cell => cell.id) }
+
 // The text at each place, a row at a time, with bars between. A merged cell's is repeated.
 pub fn Grid.picture(self) -> List<Text> {
   @places.map(row => row.map(at => @cells[at].text).join("|"))

@@ -1,0 +1,173 @@
+// Ids that are made from labels, so that a page can link to a heading.
+
+import crosstab { Crosstab, Ids, Labeled, Measures, Names, Total }
+import ./browser { Cell, Grid, read_table }
+import ./sales { Sale, add_count, add_revenue, five_sales }
+
+fn by_city_and_year(records: [Sale]) -> Crosstab<Sale> {
+  var sheet = Crosstab(records)
+  sheet.add_rows("Region", sale => sale.region, total: :last("All regions"))
+  sheet.add_rows("City", sale => sale.city, total: :last("Subtotal"))
+  sheet.add_columns(sale => sale.year, total: :last("All years"))
+  sheet
+}
+
+fn sums_of(sheet: Crosstab<Sale>, ids: Ids = :named, prefix: Str = "sales") -> Grid {
+  sums = sheet.tabulate(sale => sale.amount, amounts => amounts.sum())
+  read_table(sums.html(prefix, sum => "{sum}", ids: ids).text())
+}
+
+fn measures_of(measures: Measures<Sale>, names: Names) -> Grid {
+  read_table(measures.tabulate(names).html("sales", text => text, ids: :named).text())
+}
+
+fn cell_with(grid: Grid, text: Str) -> Cell {
+  grid.cells.first_where(cell => cell.text == text) else panic("no cell has that text")
+}
+
+fn sales_in(cities: [Str]) -> List<Sale> {
+  cities.map(city => Sale { region: "North", city, year: 2025, amount: 1 })
+}
+
+const thirteen_ids: List<Text> = [
+  "sales-title-region",
+  "sales-title-city",
+  "sales-col-2025",
+  "sales-col-2026",
+  "sales-col-all-years",
+  "sales-row-north",
+  "sales-row-north-bergen",
+  "sales-row-north-oslo",
+  "sales-row-north-subtotal",
+  "sales-row-south",
+  "sales-row-south-rome",
+  "sales-row-south-subtotal",
+  "sales-row-all-regions",
+]
+
+test "a named id has the heading's side and its labels, and cells name their headings by it" {
+  grid = sums_of(by_city_and_year(five_sales))
+  expect grid.ids() == thirteen_ids
+  expect cell_with(grid, "700").headers
+    == ["sales-row-north", "sales-row-north-oslo", "sales-col-2026"]
+  expect cell_with(grid, "Oslo").headers == ["sales-row-north", "sales-title-city"]
+}
+
+test "a new record moves positional ids, and leaves named ones alone" {
+  six_sales = five_sales + [Sale { region: "East", city: "Riga", year: 2024, amount: 50 }]
+  grid = sums_of(by_city_and_year(six_sales))
+  expect grid.ids().filter(id => thirteen_ids.has(id)) == thirteen_ids
+  expect grid.ids().filter(id => not thirteen_ids.has(id))
+    == ["sales-col-2024", "sales-row-east", "sales-row-east-riga", "sales-row-east-subtotal"]
+  expect cell_with(grid, "Oslo").id == "sales-row-north-oslo"
+  expect cell_with(sums_of(by_city_and_year(five_sales), :positional), "Oslo").id == "sales-r2c1"
+  expect cell_with(sums_of(by_city_and_year(six_sales), :positional), "Oslo").id == "sales-r4c1"
+}
+
+test "a measure's name counts as a label, on either side" {
+  sheet = by_city_and_year(five_sales)
+  var measures = sheet.measures()
+  add_revenue(edit measures)
+  add_count(edit measures, "Number of sales")
+
+  across = measures_of(measures, :across)
+  expect cell_with(across, "700").headers
+    == ["sales-row-north", "sales-row-north-oslo", "sales-col-2026", "sales-col-2026-revenue"]
+  expect across.at(1, across.width() - 1).id == "sales-col-all-years-number-of-sales"
+
+  down = measures_of(measures, :down("Measure"))
+  expect down.at(3, 2).id == "sales-row-north-oslo-revenue"
+  expect down.at(3, 2).headers == ["sales-row-north", "sales-row-north-oslo", "sales-title-measure"]
+  expect down.ids().last() == "sales-row-all-regions-number-of-sales"
+}
+
+test "the lone total counts as a label, and a corner with no title has no id" {
+  sheet = Crosstab(five_sales)
+  grid = sums_of(sheet)
+  expect cell_with(grid, "1600").headers == ["sales-row-total", "sales-col-total"]
+  expect grid.at(0, 0).id is none
+
+  var measures = sheet.measures()
+  add_revenue(edit measures)
+  expect measures_of(measures, :across).at(1, 1).headers == ["sales-row-total", "sales-col-revenue"]
+}
+
+test "a prefix is written as ever, and a label is encoded like one after its case and spaces" {
+  records = sales_in([`"><b>`, "New York", "R&D", "Ålesund"])
+  var sheet = Crosstab(records)
+  sheet.add_rows("Cost Centre", sale => sale.city)
+  sheet.add_columns(sale => sale.year)
+  sheet.add_columns(_ => Labeled { key: 4, label: "Q4" })
+  expect sums_of(sheet, prefix: "Q4 Report").ids() == [
+    "Q4%20Report-title-cost-centre",
+    "Q4%20Report-col-2025",
+    "Q4%20Report-col-2025-q4",
+    "Q4%20Report-row-%22%3E%3Cb%3E",
+    "Q4%20Report-row-new-york",
+    "Q4%20Report-row-r%26d",
+    "Q4%20Report-row-%C3%85lesund",
+  ]
+}
+
+// The ids of these cities' rows, which are in the order given.
+fn ids_of_cities(cities: [Str], total: Total = :omitted) -> List<Text> {
+  records = sales_in(cities)
+  var sheet = Crosstab(records)
+  sheet.add_rows("", sale => sale.city, total, :as_found)
+  sums_of(sheet, prefix: "t").ids()[1..]
+}
+
+test "a label goes into an id untrimmed, and not as its stand-in" {
+  expect ids_of_cities(["", " ", "(blank)", "\t\u{a0}", " A  b ", "\x00", "\u{fffd}", "1.5_~%2F"])
+    == [
+      "t-row-",
+      "t-row--",
+      "t-row-%28blank%29",
+      "t-row-%09%C2%A0",
+      "t-row--a--b-",
+      "t-row-%00",
+      "t-row-%EF%BF%BD",
+      "t-row-1.5_~%252f",
+    ]
+
+  expect ids_of_cities(["Total"], :first("")) == ["t-row-", "t-row-total"]
+}
+
+test "the first heading with a name keeps it, and later ones are numbered" {
+  expect ids_of_cities(["New York", "Oslo", "new-york", "NEW YORK"])
+    == ["t-row-new-york", "t-row-oslo", "t-row-new-york:2", "t-row-new-york:3"]
+  expect ids_of_cities(["All"], :last("All")) == ["t-row-all", "t-row-all:2"]
+}
+
+test "a numbered repeat never takes another heading's name" {
+  expect ids_of_cities(["Oslo", "OSLO", "Oslo 2", "Oslo:2"])
+    == ["t-row-oslo", "t-row-oslo:2", "t-row-oslo-2", "t-row-oslo%3A2"]
+}
+
+test "headings on different levels can share a name, and a parent's number isn't passed on" {
+  records: List<Sale> = [
+    Sale { region: "North", city: "East", year: 2025, amount: 1 },
+    Sale { region: "North East", city: "Hull", year: 2025, amount: 2 },
+  ]
+
+  expect sums_of(by_city_and_year(records)).cells
+      .filter(cell => cell.column == 2)[1..4]
+      .map(cell => cell.headers)
+    == [
+      ["sales-row-north", "sales-row-north-east", "sales-col-2025"],
+      ["sales-row-north", "sales-row-north-subtotal", "sales-col-2025"],
+      ["sales-row-north-east:2", "sales-row-north-east-hull", "sales-col-2025"],
+    ]
+}
+
+test "equal titles and measures are numbered, and a blank title doesn't count" {
+  var sheet = Crosstab(five_sales)
+  for title in [" ", "-"] { sheet.add_rows(title, _ => 1) }
+  var measures = sheet.measures()
+  add_revenue(edit measures, "Sales")
+  add_count(edit measures, "Sales")
+  grid = measures_of(measures, :down("-"))
+  expect grid.cells[..3].map(cell => cell.id) == [none, "sales-title--", "sales-title--:2"]
+  expect grid.ids().last_items(2) == ["sales-row-1-1-sales", "sales-row-1-1-sales:2"]
+  expect grid.at(2, 2).headers == ["sales-row-1", "sales-row-1-1", "sales-title--:2"]
+}
