@@ -33,6 +33,21 @@ pub fn Grid.width(self) -> Int { @places[0].size }
 // All the ids, in the markup's order.
 pub fn Grid.ids(self) -> List<Text> { @cells.filter_map(cell => cell.id) }
 
+// The same table, with these ids in place of its own, wherever they're used.
+pub fn Grid.with_ids(self, ids: [Text]) -> Grid {
+  var renamed = Map<Text, Text>()
+  for at, id in @ids() { renamed[id] = ids[at] }
+  cells = @cells.map(cell => {
+    Cell {
+      ..cell,
+      id: cell.id.map(id => renamed[id]),
+      headers: cell.headers.map(id => renamed[id]),
+    }
+  })
+
+  Grid { ..self, cells }
+}
+
 // The text at each place, a row at a time, with bars between. A merged cell's is repeated.
 pub fn Grid.picture(self) -> List<Text> {
   @places.map(row => row.map(at => @cells[at].text).join("|"))

@@ -1,13 +1,14 @@
 // Tables at HTML's limits on spans, which generated ones never reach. The limits are written out
 // here, and not taken from the code that's tested.
 
-import crosstab { Crosstab, Names }
+import crosstab { Crosstab, Ids, Names }
 import sim
 import tasks
 import ./browser { Grid, read_table }
 
-fn shown(sheet: Crosstab<Int>) -> Grid {
-  read_table(sheet.tabulate(number => number, all => all.sum()).html("t", sum => "{sum}").text())
+fn shown(sheet: Crosstab<Int>, ids: Ids = :positional) -> Grid {
+  sums = sheet.tabulate(number => number, all => all.sum())
+  read_table(sums.html("t", sum => "{sum}", ids: ids).text())
 }
 
 test "a heading too wide for a browser is repeated, and each cell names the piece above it" {
@@ -99,13 +100,13 @@ test "a table with the most levels on both sides can be written" {
   expect grid.at(1000, 1000).text == "7" and grid.at(1000, 1000).names(beside + above)
 }
 
-fn with_measures(sheet: Crosstab<Int>, count: Int, names: Names) -> Grid {
+fn with_measures(sheet: Crosstab<Int>, count: Int, names: Names, ids: Ids = :positional) -> Grid {
   var measures = sheet.measures()
   for at in 0..count {
     measures.add("m{at}", number => number, all => all.sum(), sum => "{sum}")
   }
 
-  read_table(measures.tabulate(names).html("t", text => text).text())
+  read_table(measures.tabulate(names).html("t", text => text, ids: ids).text())
 }
 
 test "a cut can fall among one heading's measures, whose figures name their own pieces" {
@@ -144,4 +145,25 @@ test "names across the top don't count toward the limit on levels" {
   total = grid.at(0, 3)
   expect total.text == "all" and total.width == 2 and total.height == 1000
   expect grid.at(1001, 4).names([grid.at(1001, 0), total, grid.at(1000, 4)])
+}
+
+test "each piece of a long heading has its own named id, and its children's aren't numbered" {
+  numbers = List.filled_by(2001, number => number)
+  var sheet = Crosstab(numbers)
+  sheet.add_columns(_ => "wide")
+  sheet.add_columns(number => number / 12)
+  sheet.add_columns(number => number % 12)
+  grid = shown(sheet, :named)
+  expect grid.ids()[..3] == ["t-col-wide", "t-col-wide:2", "t-col-wide:3"]
+  expect grid.at(3, 1001).headers
+    == ["t-row-total", "t-col-wide:2", "t-col-wide-83", "t-col-wide-83-4"]
+  expect grid == shown(sheet).with_ids(grid.ids())
+}
+
+test "each piece of a total's heading has its own named id" {
+  sheet = with_levels(1, 2)
+  grid = with_measures(sheet, 1001, :across, :named)
+  expect grid.at(3, 2001).headers == ["t-row-7", "t-col-all", "t-col-all-m999"]
+  expect grid.at(3, 2002).headers == ["t-row-7", "t-col-all:2", "t-col-all-m1000"]
+  expect grid == with_measures(sheet, 1001, :across).with_ids(grid.ids())
 }

@@ -33,6 +33,7 @@ table Wording | labels: [Str; 4]                 | read_as: [Str; 4] {
   missing     | ["", " ", "(blank)", ""]         | ["(blank)", "(blank)", "(blank)", "Total"]
   padded      | [" a ", "Total", "\u{a0}", "\t"] | [" a ", "Total", "(blank)", "Total"]
   nuls        | ["\x00", "a", "a\x00", " \x00"]  | ["\u{fffd}", "a", "a\u{fffd}", " \u{fffd}"]
+  alike       | ["A", "A a", "a", "a-2"]         | ["A", "A a", "a", "a-2"]
 }
 
 // A measure is named by one of a wording's labels for keys.
@@ -241,6 +242,41 @@ fn check_nesting(grid: Grid, beside: [List<Cell>], above: [List<Cell>]) {
   }
 }
 
+fn spelled(label: Str) -> Text {
+  var text = ""
+  for char in label.chars {
+    text.add(match char {
+      'A'..='Z' => "{char.lower_ascii()}"
+      ' ' => "-"
+      else => "{char}".percent_encode()
+    })
+  }
+
+  text
+}
+
+// The name of each heading, by the row and the column where it begins.
+type Names = Map<(Int, Int), Text>
+
+fn add_names(edit names: Names, side: Str, lines: [Leaf], headings: [List<Cell>]) {
+  for at, line in lines {
+    var name = "t-{side}"
+    for level, cell in headings[at] {
+      name.add("-{spelled(line.path[level].label)}")
+      names[(cell.row, cell.column)] = name
+    }
+  }
+}
+
+// The named ids, in the markup's order.
+fn named_ids(grid: Grid, names: Names) -> List<Text> {
+  all = grid.cells.filter(cell => cell.is_heading).map(cell => names[(cell.row, cell.column)])
+  List.filled_by(all.size, at => {
+    earlier = all[..at].count(name => name == all[at])
+    if earlier == 0 { all[at] } else { "{all[at]}:{earlier + 1}" }
+  })
+}
+
 fn check_table(
   keys: [[Digit; 3]],
   down: [Choice],
@@ -282,6 +318,14 @@ fn check_table(
       expect cell.names(beside[y] + above[x])
     }
   }
+
+  // With named ids, nothing else is different.
+  var names: Names = Map()
+  for x, title in titles { names[(0, x)] = "t-title-{spelled(title.text)}" }
+  add_names(edit names, "row", rows, beside)
+  add_names(edit names, "col", columns, above)
+  expect read_table(figures.html("t", text => text, ids: :named).text())
+    == grid.with_ids(named_ids(grid, names))
 }
 
 test "any table agrees with the model" (keys: List<[Digit; 3]>, down: Side, across: Side) {
@@ -360,4 +404,13 @@ test "every base agrees with the model, whichever totals are shown and wherever 
   }
 
   check_table(keys, side[..each(0, 3)], side.reversed()[..each(0, 2)], content)
+}
+
+test "any label is spelled in a named id as the model spells it" (prefix: Text, label: Text) {
+  records = [1]
+  var sheet = Crosstab(records)
+  sheet.add_rows("", _ => label)
+  counts = sheet.tabulate(_ => 1, ones => ones.size)
+  grid = read_table(counts.html(prefix, count => "{count}", ids: :named).text())
+  expect grid.at(1, 0).id == "{prefix.percent_encode()}-row-{spelled(label)}"
 }

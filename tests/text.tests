@@ -1,16 +1,16 @@
 // Checks that the caller's text reaches a browser as text, and in the right place.
 
-import crosstab { Crosstab }
+import crosstab { Crosstab, Ids }
 import ./browser { Grid, read_table }
 
 // The table has one title, and a key and a total on each side. Every text in it is the given one.
-fn with_text_everywhere(text: Str) -> Grid {
+fn with_text_everywhere(text: Str, ids: Ids = :positional) -> Grid {
   records = [1]
   var sheet = Crosstab(records)
   sheet.add_rows(text, _ => Text(text), total: :first(text))
   sheet.add_columns(_ => Text(text), total: :last(text))
   counts = sheet.tabulate(_ => 1, ones => ones.size)
-  read_table(counts.html(text, _ => Text(text), caption: text).text())
+  read_table(counts.html(text, _ => Text(text), caption: text, ids: ids).text())
 }
 
 fn check_reads_back(text: Str) {
@@ -23,6 +23,9 @@ fn check_reads_back(text: Str) {
   expect grid.cells[1..].map(cell => cell.text)
     == [key, total, total, shown, shown, key, shown, shown]
   expect grid.at(2, 1).headers.map(id => some(id)) == [grid.at(2, 0).id, grid.at(0, 1).id]
+
+  named = with_text_everywhere(text, :named)
+  expect named == grid.with_ids(named.ids())
 }
 
 test "the caption is the table's own, and is left out if it's empty" {
