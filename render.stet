@@ -24,14 +24,13 @@ pub data Contents {
 type Writer { layout: read Layout, contents: Contents, id_prefix: Text, named_ids: NamedIds? }
 
 pub fn html(layout: Layout, contents: Contents, id_prefix: Str, ids: Ids) -> Html {
-  // Spaces separate the ids in a `headers` attribute, so an id can't have one.
-  prefix = id_prefix.percent_encode()
   named_ids: NamedIds? = match ids {
     :positional => none
-    :named => name_headings(layout, contents, prefix)
+    :named => name_headings(layout, contents, id_prefix)
   }
 
-  writer = Writer { layout, contents, id_prefix: prefix, named_ids }
+  // Spaces separate the ids in a `headers` attribute, so an id can't have one.
+  writer = Writer { layout, contents, id_prefix: id_prefix.percent_encode(), named_ids }
   caption: Html = if contents.caption.is_empty() {
     ""
   } else {
