@@ -1,5 +1,5 @@
 # crosstab
-A Stet package that arranges records into an HTML table with nested row and column headings. It builds both heading trees, leaves out empty branches, places totals where you ask, merges headings over their children, and has each cell name its headings for screen readers. A table can show several measures side by side, and shares of a total.
+A Stet package that arranges records into an HTML table with nested row and column headings. It builds both heading trees, leaves out empty branches, places totals where you ask, merges headings over their children, and has each cell name its headings for screen readers. A table can show several measures side by side, and shares of a total, and a page can link to a heading by name.
 
 ## Using it
 Add it with `stet add PATH/TO/crosstab local/crosstab`. It writes markup, so put the line `may use Html` below its entry in your package.stet.
@@ -54,7 +54,7 @@ demo/main.stet prints a whole page, with styles. Build it with `stet build demo/
 | `add_rows(title, key, total:, order:)` | Adds a level of headings down the side, inside those added before. The title goes in the corner. |
 | `add_columns(key, total:, order:)` | Adds a level of headings across the top. |
 | `tabulate(value, combine)` | Returns a `Table`. Each cell that has records gets `combine` of their values, in the records' order. Totals do too, so a mean, a median or a count of distinct values comes out right. |
-| `table.html(id_prefix, format, caption:)` | Returns the `<table>` as an `Html`, with all text escaped. Give each table on a page its own `id_prefix`. |
+| `table.html(id_prefix, format, caption:, ids:)` | Returns the `<table>` as an `Html`, with all text escaped. Give each table on a page its own `id_prefix`. `ids` is `:positional` (the default) or [`:named`](#linking-to-a-heading). |
 | `table.rows`, `columns`, `figures` | Hold the labels, just as you gave them, and the figures, for other uses. `figures[row][column]` is none where there are no records. |
 
 - **Keys** can be text, integers, decimals, dates, or anything else that can be ordered, printed and used in a Map. `Labeled { key, label }` sorts by one thing and shows another.
@@ -117,6 +117,42 @@ fn main() {
 
 Dropping a row's or column's innermost key gives its parent. So Oslo's is North, and that of North's subtotal is all regions. A grand total is its own parent.
 
+## Linking to a heading
+By default a heading's id comes from its place, as in `sales-r2c1`, so it changes when the table gains a row. With `ids: :named` it comes from its labels, in a plain table or a table of measures. With `import markup` added, and the same `sales`:
+
+```stet
+fn main() {
+  var sheet = Crosstab(sales)
+  sheet.add_rows("Region", sale => sale.region)
+  sheet.add_rows("City", sale => sale.city)
+
+  sums = sheet.tabulate(sale => sale.amount, amounts => amounts.sum())
+  report = sums.html("sales", sum => sum.with_commas(), ids: :named)
+  page: Html = "<p>See <a href='#sales-row-north-oslo'>Oslo</a>.</p>{report}"
+  Console.print(page.text())
+}
+```
+
+To work out an id, join these with hyphens:
+1. **The prefix.** It keeps ASCII letters, digits and `-._~`. Any other character is percent-encoded, as `%` and two upper-case hex digits for each of its UTF-8 bytes. So `Q4 Report` is `Q4%20Report`.
+2. **`row` or `col`** for the heading's side, or `title` for a title in the corner.
+3. **The labels** of the headings that it's nested in, from the outermost inward, and then its own. A title has just its own text. In each, A to Z become lower case, each space becomes a hyphen, and the rest is written as in the prefix.
+
+| Heading | Its id |
+|-|-|
+| The row Oslo, in North | `sales-row-north-oslo` |
+| North's total, "Subtotal" | `sales-row-north-subtotal` |
+| The column of quarter 4, shown as Q4, in 2025 | `sales-col-2025-q4` |
+| The measure Revenue, under the total "All years" | `sales-col-all-years-revenue` |
+| The lone "Total", if there are no levels of columns | `sales-col-total` |
+| The title "Cost Centre" | `sales-title-cost-centre` |
+| The rows R&D and Ålesund | `sales-row-r%26d` and `sales-row-%C3%85lesund` |
+
+- **Labels are taken as you gave them,** untrimmed and with no stand-in. An empty city in North is `sales-row-north-`, and a NUL is `%00`. A corner with a blank title has no id.
+- **If headings would share an id,** the first in the markup keeps it, and later ones add `:2`, `:3` and so on. The markup goes row by row, from left to right. So the rows `OSLO` and `Oslo` are `sales-row-oslo` and `sales-row-oslo:2`, and a link can still move if new records bring such a twin. The same goes for equal labels, for "East" in "North" beside "North East", and for the pieces of a heading that spans over 1,000 columns or 65,534 rows. The headings inside a numbered one don't take its number.
+- **In a link,** write the id as it is after the `#`. In a style, `[id="sales-row-r%26d"]` works for any id, whereas a `#` selector needs `%`, `:`, `.` and `~` to be escaped.
+- **With several tables on a page,** don't make one's prefix by adding `-row`, `-col` or `-title` to another's, since their ids could then be the same.
+
 ## What's proved
 Of the rows, columns and figures:
 - A level groups two records together exactly if their keys are equal, and each heading's label, before any stand-in, is its own key's text. Adding a level leaves the others as they were.
@@ -138,7 +174,11 @@ Of the layout that the markup is written from:
 - A heading spans all of its children and nothing else. It's split only after a piece that has reached that limit.
 - Each cell points to the title, label, name or figure of the places that it covers.
 - A data cell's headings are exactly those to its left and above it. A heading's are exactly those that it's nested in, or the piece where it begins if one is split. None is named twice.
-- Cells that begin in different places get different ids.
+- Cells that begin in different places get different positional ids.
+
+Of the named ids that are given out for a table:
+- No two headings get the same one, whatever their labels are, and none has a space, a tab or another ASCII whitespace character.
+- A heading gets its name with no number exactly if no heading before it got that id.
 
 Of the text that's chosen for the markup, before it's escaped:
 - Given a label, and whether it's a total's, the heading's text is never blank and has no NUL. A blank label gives `(blank)`, or `Total` for a total.
@@ -153,15 +193,18 @@ Where the proofs stop:
 ## What's only tested
 Writing the layout as HTML is only tested. That covers the elements, the caption, the titles, escaping, empty cells, and the spans, ids, `scope`, `headers` and classes as they appear in the markup. It also covers which headings count as totals, that every heading gets its stand-in and nothing else changes for it, and that no NUL gets into the markup. Also only tested are showing a `Labeled` key as its label, the order in which a cell names its headings, that a row heading names its title, how often your functions are called, and passing on their failures.
 
+Of named ids, it's only tested how a name is made and spelled, which number a repeat gets, that every heading gets its id in the markup's order, and that nothing else in the table changes.
+
 The tests in tests/ read the markup back as a browser would place it. No real browser or screen reader is involved.
-- model.tests compares generated tables with a slow model, with and without measures and bases.
+- model.tests compares generated tables with a slow model, with and without measures, bases and named ids.
+- named.tests has worked examples of named ids, and of headings that share a name.
 - measures.tests, shares.tests and percent.tests have worked examples, and count the calls of your functions.
 - limits.tests has tables that pass HTML's limits on spans, and tries the limits on levels.
 - readable.tests has blank labels, and keys that differ only by a NUL.
 - text.tests puts generated text everywhere that yours can go.
 - types.tests has dates and decimals as keys, and figures that are optional.
 
-test/large.stet runs a million records into 70,000 rows, in about 1.5 seconds and 280 MB. test/large_measures.stet does that with three measures, two of them shares, which takes about four times as long and 700 MB. test/importer.sh adds the package to a new project, and proves a user's own claims about a table.
+test/large.stet runs a million records into 70,000 rows, in about 1.5 seconds and 280 MB. test/large_measures.stet does that with three measures, two of them shares, which takes about four times as long and 700 MB. test/large_named.stet gives named ids to 140,000 rows, half of them with the same name, in about a second and 270 MB. test/importer.sh adds the package to a new project, and proves a user's own claims about a table.
 
 ## What's checked at run time
 Each side can have at most 1,000 levels, not counting the measures' names. Adding one more panics. The proof about the limits on spans rests on that check.
