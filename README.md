@@ -165,10 +165,10 @@ Of measures:
 - They start from the same rows and columns. Each one on the names' side becomes one for each measure, in order, with that measure's name after its labels and that measure's texts. The texts are the same on either side.
 - A measure's format is given the figure of exactly its cell's records, and the base of exactly the records listed above, each once and in order. There's no text exactly if the cell has no records.
 - Adding a measure leaves the others as they were.
-- A percentage's number of tenths is exactly rounded, with halves away from zero. Its text is `n/a` exactly if the base is zero, and is never `-0.0%`. Writing its digits is only tested, and so is `decimal_percent`.
+- A percentage is rounded exactly to one decimal place, with halves away from zero. It reads `n/a` exactly if the base is zero, and never reads `-0.0%`. Writing its sign and digits is only tested, and so is how `percent` and `decimal_percent` pass your numbers to that code.
 
 Of the layout that the markup is written from:
-- If there are any records, it has one column of headings for each level of rows, and one row for each level of columns. The names have one more, the last, where each covers one place.
+- If there are any records, it has one column of headings for each level of rows, and one row for each level of columns. The measures' names get one more row or column, the last, and each covers one place in it.
 - Counting spans, its cells cover every place in every row, with no overlaps, and each row lists its cells from left to right.
 - No cell spans more than 1,000 columns or 65,534 rows, which is where a browser would cut it.
 - A heading spans all of its children and nothing else. It's split only after a piece that has reached that limit.
@@ -176,9 +176,9 @@ Of the layout that the markup is written from:
 - A data cell's headings are exactly those to its left and above it. A heading's are exactly those that it's nested in, or the piece where it begins if one is split. None is named twice.
 - Cells that begin in different places get different positional ids.
 
-Of the named ids that are given out for a table:
+Of the named ids that are chosen for one table, before they're written into the markup:
 - No two headings get the same one, whatever their labels are, and none has a space, a tab or another ASCII whitespace character.
-- A heading gets its name with no number exactly if no heading before it got that id.
+- An id gets a number, such as `:2`, exactly if another heading already has it without one.
 
 Of the text that's chosen for the markup, before it's escaped:
 - Given a label, and whether it's a total's, the heading's text is never blank and has no NUL. A blank label gives `(blank)`, or `Total` for a total.
@@ -193,7 +193,7 @@ Where the proofs stop:
 ## What's only tested
 Writing the layout as HTML is only tested. That covers the elements, the caption, the titles, escaping, empty cells, and the spans, ids, `scope`, `headers` and classes as they appear in the markup. It also covers which headings count as totals, that every heading gets its stand-in and nothing else changes for it, and that no NUL gets into the markup. Also only tested are showing a `Labeled` key as its label, the order in which a cell names its headings, that a row heading names its title, how often your functions are called, and passing on their failures.
 
-Of named ids, it's only tested how a name is made and spelled, which number a repeat gets, that every heading gets its id in the markup's order, and that nothing else in the table changes.
+That a link to a named id reaches the right heading, and still does after you add records, is only tested. That covers how an id is made from the labels, which heading keeps a shared id, and which numbers the others get. It's also only tested that asking for named ids changes nothing else in the table.
 
 The tests in tests/ read the markup back as a browser would place it. No real browser or screen reader is involved.
 - model.tests compares generated tables with a slow model, with and without measures, bases and named ids.
