@@ -1,6 +1,6 @@
 // Checks that a link to a named id leads where its author meant it to.
 
-import crosstab { Crosstab, Total }
+import crosstab { Crosstab, Order, Total }
 import ./browser { Grid, read_table }
 
 data Sale { region: Text = "North", customer: Text, amount: Int = 1 }
@@ -69,4 +69,60 @@ test "a heading on an outer level doesn't take a subtotal's id" {
       ("Oslo", "sales-row-north-oslo"),
       ("Total", "sales-row-north-total"),
     ]
+}
+
+// There are few labels, and some are made of others, so that headings often share a name.
+table Label | text: Str {
+  lower     | "a"
+  upper     | "A"
+  twice     | "a a"
+  thrice    | "a-a-a"
+  empty     | ""
+}
+
+data Choice { order: Order, total: Label?, is_total_first: Bool }
+
+type Side = List<Choice> where it.size <= 3
+type MeasureNames = List<Label> where it.size <= 2
+
+// With no measures, it's a plain table.
+data Shape { down: Side, across: Side, measures: MeasureNames, are_names_down: Bool }
+
+fn total_of(choice: Choice) -> Total {
+  label = choice.total else return :omitted
+  if choice.is_total_first { :first(label.text) } else { :last(label.text) }
+}
+
+// The ids of the totals and of the names under them, in the markup's order. A record has a key for
+// each level.
+fn ids_of_totals(records: [[Label; 3]], shape: Shape) -> List<Text> {
+  var sheet = Crosstab(records)
+  for level, choice in shape.down {
+    sheet.add_rows("", keys => Text(keys[level].text), total_of(choice), choice.order)
+  }
+
+  for level, choice in shape.across {
+    sheet.add_columns(keys => Text(keys[level].text), total_of(choice), choice.order)
+  }
+
+  var measures = sheet.measures()
+  for name in shape.measures { measures.add(name.text, _ => 1, ones => ones.size, _ => "1") }
+  texts = if shape.measures.is_empty() {
+    sheet.tabulate(_ => 1, _ => Text("1"))
+  } else {
+    measures.tabulate(if shape.are_names_down { :down("") } else { :across })
+  }
+
+  grid = read_table(texts.html("t", text => text, ids: :named).text())
+  grid.cells.filter(cell => cell.is_total).filter_map(cell => cell.id)
+}
+
+test "only another total can take a total's id" (records: List<[Label; 3]>, shape: Shape) {
+  var before = List<Text>()
+  for count in 0..=records.size {
+    after = ids_of_totals(records[..count], shape)
+    expect Set.of(after).has_all(Set.of(before))
+    expect after == before or after.size > before.size
+    before = after
+  }
 }

@@ -34,6 +34,7 @@ table Wording | labels: [Str; 4]                 | read_as: [Str; 4] {
   padded      | [" a ", "Total", "\u{a0}", "\t"] | [" a ", "Total", "(blank)", "Total"]
   nuls        | ["\x00", "a", "a\x00", " \x00"]  | ["\u{fffd}", "a", "a\u{fffd}", " \u{fffd}"]
   alike       | ["A", "A a", "a", "a-2"]         | ["A", "A a", "a", "a-2"]
+  like_total  | ["A", "A a", "a", "a"]           | ["A", "A a", "a", "a"]
 }
 
 // A measure is named by one of a wording's labels for keys.
@@ -268,12 +269,15 @@ fn add_names(edit names: Names, side: Str, lines: [Leaf], headings: [List<Cell>]
   }
 }
 
-// The named ids, in the markup's order.
+// The named ids, in the markup's order. Of those with one name, the totals are numbered first.
 fn named_ids(grid: Grid, names: Names) -> List<Text> {
-  all = grid.cells.filter(cell => cell.is_heading).map(cell => names[(cell.row, cell.column)])
+  headings = grid.cells.filter(cell => cell.is_heading)
+  all = headings.map(cell => (names[(cell.row, cell.column)], cell.is_total))
   List.filled_by(all.size, at => {
-    earlier = all[..at].count(name => name == all[at])
-    if earlier == 0 { all[at] } else { "{all[at]}:{earlier + 1}" }
+    (name, is_total) = all[at]
+    totals_ahead = if is_total { 0 } else { all.count(other => other == (name, true)) }
+    ahead = totals_ahead + all[..at].count(other => other == all[at])
+    if ahead == 0 { name } else { "{name}:{ahead + 1}" }
   })
 }
 
