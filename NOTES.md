@@ -1,7 +1,7 @@
 # Notes
 
 ## Open questions
-- **What id should a heading get if another has the same name?** The ticket's rule gives one id to `Oslo` and `OSLO`, to a total and a key that reads like it, to equal measures or titles, and to the pieces of a long heading. Rule 10 outranks it there, so the repeats are numbered, as rule 19 says. A link can therefore still move, if new records put a heading of the same name before its own. Numbering the first one too would break such a link instead, and refusing would lose the table.
+None.
 
 ## Rules that must always hold
 1. Counting spans, every row covers the same number of columns, with no gaps and no overlaps.
@@ -22,8 +22,9 @@
 16. The measures' names fill the last row or column of headings. Every column or row on that side, totals included, becomes one for each measure, in the order given.
 17. A ready-made percentage is rounded exactly to one decimal place, with halves away from zero. It never reads `-0.0%`, and reads `n/a` where the base is zero.
 18. A heading's id comes from its place, unless the caller asks for named ids. Asking changes only the ids: never a text, a figure, an order, a span, a class, or which headings a cell names and in what order.
-19. A named id is the prefix, then `row` or `col`, then the labels from the outermost heading to its own, joined by hyphens. A title's is the prefix, `title` and its text. The first heading in the markup with a given name has exactly that id, and later ones add `:2`, `:3` and so on. Nothing else about the other headings affects it.
+19. A named id is the prefix, then `row` or `col`, then the labels from the outermost heading to its own, joined by hyphens. A title's is the prefix, `title` and its text. Where headings share a name, the totals come first, with the measures' names under them, and then the others, each in the markup's order. The first has exactly that id, and the rest add `:2`, `:3` and so on. Nothing else about the other headings affects it.
 20. A label goes into a named id as it was given, and never as its stand-in. A to Z become lower case, each space becomes a hyphen, and the rest is written as in a prefix.
+21. A heading that isn't a total never changes a total's named id.
 
 ## Other rules
 - A table of no records keeps only its corner titles. Every branch is empty, so all are pruned, totals too.

@@ -149,7 +149,7 @@ To work out an id, join these with hyphens:
 | The rows R&D and Ålesund | `sales-row-r%26d` and `sales-row-%C3%85lesund` |
 
 - **Labels are taken as you gave them,** untrimmed and with no stand-in. An empty city in North is `sales-row-north-`, and a NUL is `%00`. A corner with a blank title has no id.
-- **If headings would share an id,** the first in the markup keeps it, and later ones add `:2`, `:3` and so on. The markup goes row by row, from left to right. So the rows `OSLO` and `Oslo` are `sales-row-oslo` and `sales-row-oslo:2`, and a link can still move if new records bring such a twin. The same goes for equal labels, for "East" in "North" beside "North East", and for the pieces of a heading that spans over 1,000 columns or 65,534 rows. The headings inside a numbered one don't take its number.
+- **If headings would share an id,** the first keeps it, and the rest add `:2`, `:3` and so on. Totals come first, wherever they stand, and a measure's name under a total counts as one. So beside the total "Total", a customer called "Total" is `sales-row-total:2`. Among the totals, and then among the others, the markup's order decides, which is row by row, from left to right. So the rows `OSLO` and `Oslo` are `sales-row-oslo` and `sales-row-oslo:2`, and a link can still move if new records bring such a twin. The same goes for equal labels, for "East" in "North" beside "North East", and for the pieces of a heading that spans over 1,000 columns or 65,534 rows. The headings inside a numbered one don't take its number.
 - **In a link,** write the id as it is after the `#`. In a style, `[id="sales-row-r%26d"]` works for any id, whereas a `#` selector needs `%`, `:`, `.` and `~` to be escaped.
 - **With several tables on a page,** don't make one's prefix by adding `-row`, `-col` or `-title` to another's, since their ids could then be the same.
 

@@ -242,8 +242,8 @@ pub type Table<F: Owned> {
 // With `ids: :named`, an id is made from labels, so that a page can link to it. Hyphens join the
 // prefix, "row", "col" or "title", and the labels from the outermost heading inward, as in
 // "sales-row-north-new-york". In a label, A to Z become lower case, a space becomes a hyphen, and
-// the rest is percent-encoded. If headings would share an id, the later ones add ":2", ":3" and so
-// on.
+// the rest is percent-encoded. If headings would share an id, totals come first, and then the
+// markup's order decides. The first keeps the id, and the rest add ":2", ":3" and so on.
 pub fn Table.html<F: Owned, E>(
   self,
   id_prefix: Str,

@@ -42,24 +42,35 @@ pub fn html(layout: Layout, contents: Contents, id_prefix: Str, ids: Ids) -> Htm
   "<table class=\"crosstab\">\n{caption}<thead>\n{head}</thead>\n<tbody>\n{body}</tbody>\n</table>"
 }
 
-// Goes in the markup's order, so that a shared name belongs to the first heading that has it.
 fn name_headings(layout: Layout, contents: Contents, prefix: Str) -> NamedIds {
   var ids = NamedIds(prefix)
-  for row in 0..layout.height() {
-    for cell in layout.cells_in(row) {
-      match layout.role_of(cell) {
-        :title(level) if contents.titles[level].is_blank() => {}
-        :title(level) => ids.add(cell, "title", [contents.titles[level]])
-        :row_heading(line, level) => ids.add(cell, "row", contents.rows[line][..=level])
-        :column_heading(line, level) => ids.add(cell, "col", contents.columns[line][..=level])
-        :row_name(line) => ids.add(cell, "row", contents.rows[line])
-        :column_name(line) => ids.add(cell, "col", contents.columns[line])
-        :figure(_, _) => {}
-      }
+  for cell in naming_order(layout) {
+    match layout.role_of(cell) {
+      :title(level) if contents.titles[level].is_blank() => {}
+      :title(level) => ids.add(cell, "title", [contents.titles[level]])
+      :row_heading(line, level) => ids.add(cell, "row", contents.rows[line][..=level])
+      :column_heading(line, level) => ids.add(cell, "col", contents.columns[line][..=level])
+      :row_name(line) => ids.add(cell, "row", contents.rows[line])
+      :column_name(line) => ids.add(cell, "col", contents.columns[line])
+      :figure(_, _) => {}
     }
   }
 
   ids
+}
+
+// A shared name goes to the first heading that asks for it. So the totals come first, where no key
+// can take their links, and then the others, each in the markup's order.
+fn naming_order(layout: Layout) -> List<Cell> {
+  var totals = List<Cell>(), others = List<Cell>()
+  for row in 0..layout.height() {
+    for cell in layout.cells_in(row) {
+      if layout.role_of(cell) is :figure(_, _) { continue }
+      if layout.is_total(cell) { totals.push(cell) } else { others.push(cell) }
+    }
+  }
+
+  totals + others
 }
 
 fn Writer.rows(self, start: Size, end: Size) -> List<Html> {

@@ -167,3 +167,10 @@ test "each piece of a total's heading has its own named id" {
   expect grid.at(3, 2002).headers == ["t-row-7", "t-col-all:2", "t-col-all-m1000"]
   expect grid == with_measures(sheet, 1001, :across).with_ids(grid.ids())
 }
+
+test "every piece of a total's heading is numbered before any of a key with its name" {
+  var sheet = Crosstab(one_record)
+  sheet.add_columns(_ => "all", total: :last("all"))
+  expect with_measures(sheet, 1001, :across, :named).ids()[..4]
+    == ["t-col-all:3", "t-col-all:4", "t-col-all", "t-col-all:2"]
+}

@@ -133,10 +133,10 @@ test "a label goes into an id untrimmed, and not as its stand-in" {
   expect ids_of_cities(["Total"], :first("")) == ["t-row-", "t-row-total"]
 }
 
-test "the first heading with a name keeps it, and later ones are numbered" {
+test "a total, or else the first heading with a name, keeps it, and the rest are numbered" {
   expect ids_of_cities(["New York", "Oslo", "new-york", "NEW YORK"])
     == ["t-row-new-york", "t-row-oslo", "t-row-new-york:2", "t-row-new-york:3"]
-  expect ids_of_cities(["All"], :last("All")) == ["t-row-all", "t-row-all:2"]
+  expect ids_of_cities(["All"], :last("All")) == ["t-row-all:2", "t-row-all"]
 }
 
 test "a numbered repeat never takes another heading's name" {
