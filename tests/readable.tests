@@ -1,6 +1,6 @@
 // Checks that every heading has something to read, and that nothing else changes for it.
 
-import crosstab { Crosstab, Labeled, Table }
+import crosstab { Crosstab, Ids, Labeled, Table }
 import ./browser { Grid, read_table }
 
 data Sale { city: Text, amount: Int }
@@ -9,7 +9,9 @@ fn sums_of(sheet: Crosstab<Sale>) -> Table<Int> {
   sheet.tabulate(sale => sale.amount, amounts => amounts.sum())
 }
 
-fn shown(sums: Table<Int>) -> Grid { read_table(sums.html("t", sum => "{sum}").text()) }
+fn shown(sums: Table<Int>, ids: Ids = :positional) -> Grid {
+  read_table(sums.html("sales", sum => "{sum}", ids: ids).text())
+}
 
 // The text at each place below the column headings.
 fn body_of(grid: Grid) -> List<List<Text>> {
@@ -112,4 +114,46 @@ test "a stand-in changes only a heading's text, and is in each piece of a long h
   }
 
   expect with_every_label(" ") == expected
+}
+
+test "an invisible label gets a stand-in, and stays as given in its id and the table's rows" {
+  sales: List<Sale> = [
+    Sale { city: "\u{ad}", amount: 1 },
+    Sale { city: "\u{200e}", amount: 2 },
+    Sale { city: "\u{2068} \u{2069}", amount: 4 },
+    Sale { city: "\u{3164}", amount: 8 },
+  ]
+
+  var sheet = Crosstab(sales)
+  sheet.add_rows("City", sale => sale.city, total: :last("\u{200f}"))
+  sums = sums_of(sheet)
+  expect body_of(shown(sums, each(Ids.all)))
+    == [["(blank)", "1"], ["(blank)", "2"], ["(blank)", "4"], ["(blank)", "8"], ["Total", "15"]]
+  expect shown(sums, :named).ids()[2..] == [
+    "sales-row-%C2%AD",
+    "sales-row-%E2%80%8E",
+    "sales-row-%E2%81%A8-%E2%81%A9",
+    "sales-row-%E3%85%A4",
+    "sales-row-%E2%80%8F",
+  ]
+
+  expect sums.rows == [["\u{ad}"], ["\u{200e}"], ["\u{2068} \u{2069}"], ["\u{3164}"], ["\u{200f}"]]
+}
+
+test "an invisible title or name is blank, and other text keeps its invisible characters" {
+  cities: List<Text> = ["\u{200e}\x00", "\u{200e}Oslo"]
+  var sheet = Crosstab(cities)
+  sheet.add_rows("\u{200e}", city => city, total: :last("All"))
+  var measures = sheet.measures()
+  measures.add("\u{fe0f}\u{e0001}", _ => 1, ones => ones.size, _ => "\u{200e}")
+  markup = measures.tabulate().html("sales", text => text, "\u{200e}", each(Ids.all))
+  grid = read_table(markup.text())
+
+  corner = grid.at(0, 0)
+  expect not corner.is_heading and corner.text == "" and corner.id is none
+  expect grid.cells.all(cell => cell.scope != "row" or cell.headers.is_empty())
+  expect grid.at(0, 1).text == "(blank)"
+  expect body_of(grid)
+    == [["\u{200e}\u{fffd}", "\u{200e}"], ["\u{200e}Oslo", "\u{200e}"], ["All", "\u{200e}"]]
+  expect grid.caption == "\u{200e}"
 }
