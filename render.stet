@@ -119,8 +119,8 @@ fn Writer.id(self, heading: Cell) -> Text {
 // A screen reader has nothing to say for a blank heading, so its figures would sound like those of
 // its parent. A total has a stand-in of its own, so that it isn't taken for a missing value.
 fn heading_text(label: Str, is_total: Bool) -> Text {
-  claim not result.is_blank() and not result.bytes.has(0)
-  claim if label.is_blank() {
+  claim not shows_nothing(result) and not result.bytes.has(0)
+  claim if shows_nothing(label) {
     result == if is_total { "Total" } else { "(blank)" }
   } else {
     shows_nuls(result, label)
@@ -128,6 +128,18 @@ fn heading_text(label: Str, is_total: Bool) -> Text {
 
   if not label.is_blank() { return without_nuls(label) }
   if is_total { "Total" } else { "(blank)" }
+}
+
+// Every character is whitespace or one of Unicode's default ignorable code points. Those are
+// written out as README.md lists them, so that the claims don't rest on a library's list.
+spec fn shows_nothing(text: [u8]) -> Bool {
+  every char in utf8_chars(text) {
+    is_blank_char(char)
+      or char is 0xad | 0x34f | 0x61c | 0x115f..=0x1160 | 0x17b4..=0x17b5 | 0x180b..=0x180f
+      or char is 0x200b..=0x200f | 0x202a..=0x202e | 0x2060..=0x206f | 0x3164
+      or char is 0xfe00..=0xfe0f | 0xfeff | 0xffa0 | 0xfff0..=0xfff8
+      or char is 0x1bca0..=0x1bca3 | 0x1d173..=0x1d17a | 0xe0000..=0xe0fff
+  }
 }
 
 // A browser drops a NUL, so texts that differ only by one would look the same.

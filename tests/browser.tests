@@ -53,6 +53,33 @@ pub fn Grid.picture(self) -> List<Text> {
   @places.map(row => row.map(at => @cells[at].text).join("|"))
 }
 
+// The first and last of each range of Unicode's default ignorable code points.
+pub const ignorable_ranges: List<(Int, Int)> = [
+  (0xad, 0xad),
+  (0x34f, 0x34f),
+  (0x61c, 0x61c),
+  (0x115f, 0x1160),
+  (0x17b4, 0x17b5),
+  (0x180b, 0x180f),
+  (0x200b, 0x200f),
+  (0x202a, 0x202e),
+  (0x2060, 0x206f),
+  (0x3164, 0x3164),
+  (0xfe00, 0xfe0f),
+  (0xfeff, 0xfeff),
+  (0xffa0, 0xffa0),
+  (0xfff0, 0xfff8),
+  (0x1bca0, 0x1bca3),
+  (0x1d173, 0x1d17a),
+  (0xe0000, 0xe0fff),
+]
+
+pub fn is_invisible(text: Str) -> Bool {
+  text.chars.all(char => {
+    "{char}".is_blank() or ignorable_ranges.any(((first, last)) => first <= Int(char) <= last)
+  })
+}
+
 // A browser would move anything else out of the table, or drop it.
 table can_contain(parent: Str, child: Str) -> Bool {
   "body"             | "table"                         => true
@@ -123,7 +150,7 @@ pub fn read_table(source: Str) -> Grid {
 
   width = cells.map(cell => cell.column + cell.width).max() else 0
   expect covered.size == row * width
-  expect not cells.any(cell => cell.is_heading and cell.text.is_blank())
+  expect not cells.any(cell => cell.is_heading and is_invisible(cell.text))
   check_ids(cells)
   places = List.filled_by(row, y => List.filled_by(width, x => covered[(y, x)]))
   Grid { caption, cells, places, head_height }

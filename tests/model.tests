@@ -24,17 +24,19 @@ table Title    | text: Str    | is_heading: Bool {
   empty        | ""           | false
   spaces       | "  "         | false
   other_spaces | "\t\u{a0}\n" | false
+  invisible    | "\u{200e} "  | false
 }
 
 // The labels of a level's three keys, in ascending order, and then of its total. `read_as` has what
 // their headings should read.
-table Wording | labels: [Str; 4]                 | read_as: [Str; 4] {
-  digits      | ["0", "1", "2", "all"]           | ["0", "1", "2", "all"]
-  missing     | ["", " ", "(blank)", ""]         | ["(blank)", "(blank)", "(blank)", "Total"]
-  padded      | [" a ", "Total", "\u{a0}", "\t"] | [" a ", "Total", "(blank)", "Total"]
-  nuls        | ["\x00", "a", "a\x00", " \x00"]  | ["\u{fffd}", "a", "a\u{fffd}", " \u{fffd}"]
-  alike       | ["A", "A a", "a", "a-2"]         | ["A", "A a", "a", "a-2"]
-  like_total  | ["A", "A a", "a", "a"]           | ["A", "A a", "a", "a"]
+table Wording | labels: [Str; 4]                     | read_as: [Str; 4] {
+  digits      | ["0", "1", "2", "all"]               | ["0", "1", "2", "all"]
+  missing     | ["", " ", "(blank)", ""]             | ["(blank)", "(blank)", "(blank)", "Total"]
+  padded      | [" a ", "Total", "\u{a0}", "\t"]     | [" a ", "Total", "(blank)", "Total"]
+  nuls        | ["\x00", "a", "a\x00", " \x00"]      | ["\u{fffd}", "a", "a\u{fffd}", " \u{fffd}"]
+  alike       | ["A", "A a", "a", "a-2"]             | ["A", "A a", "a", "a-2"]
+  invisible   | ["", "\u{ad}", "\u{ad}a", "\u{61c}"] | ["(blank)", "(blank)", "\u{ad}a", "Total"]
+  like_total  | ["A", "A a", "a", "a"]               | ["A", "A a", "a", "a"]
 }
 
 // A measure is named by one of a wording's labels for keys.

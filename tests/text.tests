@@ -1,7 +1,7 @@
 // Checks that the caller's text reaches a browser as text, and in the right place.
 
 import crosstab { Crosstab, Ids }
-import ./browser { Grid, read_table }
+import ./browser { Grid, ignorable_ranges, is_invisible, read_table }
 
 // The table has one title, and a key and a total on each side. Every text in it is the given one.
 fn with_text_everywhere(text: Str, ids: Ids = :positional) -> Grid {
@@ -17,9 +17,9 @@ fn check_reads_back(text: Str) {
   grid = with_text_everywhere(text)
   shown = text.split(0).list().join("\u{fffd}")
   expect grid.caption == if text.is_empty() { none } else { some(shown) }
-  expect grid.cells[0].text == if text.is_blank() { "" } else { shown }
-  key: Text = if text.is_blank() { "(blank)" } else { shown }
-  total: Text = if text.is_blank() { "Total" } else { shown }
+  expect grid.cells[0].text == if is_invisible(text) { "" } else { shown }
+  key: Text = if is_invisible(text) { "(blank)" } else { shown }
+  total: Text = if is_invisible(text) { "Total" } else { shown }
   expect grid.cells[1..].map(cell => cell.text)
     == [key, total, total, shown, shown, key, shown, shown]
   expect grid.at(2, 1).headers.map(id => some(id)) == [grid.at(2, 0).id, grid.at(0, 1).id]
@@ -41,6 +41,17 @@ test "text that looks like markup reads back as it was given" {
 
 test "only a row or column heading gets a stand-in for blank text" {
   check_reads_back(each("", "  ", "\t\u{a0}\n", "\u{200b}", "\u{3000}\u{feff}"))
+}
+
+test "the ignorable characters are blank, alone or among others, and their neighbors aren't" {
+  (first, last) = each(ignorable_ranges)
+  char = Char.of(u32(each(first - 1, first, last, last + 1))) else panic("it isn't a surrogate")
+  for text in ["{char}", " {char}\u{200e}\u{a0}", "{char}a{char}"] { check_reads_back(text) }
+}
+
+test "text isn't blank just because a font may draw nothing for it" {
+  text = each("\u{2800}", "\u{fffc}", "\u{1d159}", "\x01")
+  expect with_text_everywhere(text).cells.all(cell => cell.text == text)
 }
 
 test "each NUL reads back as one U+FFFD" {
