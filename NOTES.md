@@ -14,7 +14,7 @@ None.
 8. No cell spans more than 1,000 columns or 65,534 rows.
 9. A heading shows its own key's label or its own measure's name, except as rules 11 and 12 say. A table's `rows` and `columns` keep the labels just as they were given, with names last, and are in step with its `figures`.
 10. No id is used twice in a table, and every id that a cell names is there.
-11. No heading in the markup is blank. A row or column heading whose label is blank reads `(blank)`, or `Total` if it's a total. A blank name reads `(blank)`, even under a total.
+11. No heading in the markup is blank: each has a character that's neither whitespace nor one of the default ignorable code points that README.md lists. A row or column heading whose label is blank reads `(blank)`, or `Total` if it's a total. A blank name reads `(blank)`, even under a total.
 12. The markup never holds a NUL. Each one in a heading, title, caption or figure is written as one U+FFFD.
 13. A stand-in changes only a heading's text: never a figure, an order, a span, an id or the headings that a cell names.
 14. Each side has at most 1,000 levels, not counting the measures' names. Adding another panics.
@@ -35,8 +35,7 @@ None.
 - A data cell names its row headings and then its column headings, each from the outermost inward. A heading names the headings that it's nested in, and a row heading also names its level's title.
 - A heading that's longer than HTML's limits on spans is repeated in pieces that fit. A browser would cut it, which would shift the cells after it. That includes a total's heading over more measures than one cell can span.
 - Where a long heading is repeated in pieces, a cell names the piece that's in its own row or column. An inner heading that lies across the cut stays whole, and names the piece where it begins.
-- A label or a title is blank if it's empty or only whitespace, which includes Unicode's spaces and zero-width ones. A NUL isn't blank. Text that isn't blank is never trimmed.
-- A blank title gives a plain corner cell, and not a heading. A figure or a caption gets no stand-in either.
+- Whitespace includes Unicode's spaces and line breaks. A NUL isn't blank. Text that isn't blank is never trimmed.
 - Any text will do as an id prefix. Spaces and other awkward characters in it are percent-encoded.
 - An empty caption is left out.
 - Equal names stay separate measures. Under a total, names and figures have the class `total`.

@@ -60,7 +60,8 @@ demo/main.stet prints a whole page, with styles. Build it with `stet build demo/
 - **Keys** can be text, integers, decimals, dates, or anything else that can be ordered, printed and used in a Map. `Labeled { key, label }` sorts by one thing and shows another.
 - **`order`** is `:ascending` (the default), `:descending` or `:as_found`. Text is ordered by its bytes.
 - **`total`** is `:omitted` (the default), `:first(label)` or `:last(label)`. It adds a heading that stands for all the others on its level. On the outermost level that's the grand total, and on an inner level it's a subtotal for each parent.
-- **A blank label**, one that's empty or only whitespace, reads `(blank)` in the markup, or `Total` if it's a total's. Headings are still grouped and ordered by their keys.
+- **A blank label** reads `(blank)` in the markup, or `Total` if it's a total's. Headings are still grouped and ordered by their keys. A blank title gives a plain corner cell, which no heading names. A figure or a caption gets no stand-in.
+- **A label, a measure's name or a title is blank** if it's empty, or if every character in it is whitespace or one of Unicode's default ignorable code points, such as a direction mark or a soft hyphen. Those are U+00AD, 034F, 061C, 115F–1160, 17B4–17B5, 180B–180F, 200B–200F, 202A–202E, 2060–206F, 3164, FE00–FE0F, FEFF, FFA0, FFF0–FFF8, 1BCA0–1BCA3, 1D173–1D17A and E0000–E0FFF. Nothing else counts, whatever a font draws. Text that has any other character keeps its invisible ones.
 - **A NUL** in a heading, title, caption or figure is written as U+FFFD, since a browser would drop it.
 - **Styles** can use the class `crosstab` on the table, and `total` on totals and their headings. A cell with no records matches `tbody td:empty`. Without `tbody`, so does a corner that has no title.
 - If one of your functions fails, the call fails in the same way.

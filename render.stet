@@ -4,6 +4,7 @@
 part proofs/render
 
 import markup
+import unicode
 import ./layout { Cell, Layout }
 import ./naming { NamedIds }
 
@@ -46,7 +47,7 @@ fn name_headings(layout: Layout, contents: Contents, prefix: Str) -> NamedIds {
   var ids = NamedIds(prefix)
   for cell in naming_order(layout) {
     match layout.role_of(cell) {
-      :title(level) if contents.titles[level].is_blank() => {}
+      :title(level) if is_blank(contents.titles[level]) => {}
       :title(level) => ids.add(cell, "title", [contents.titles[level]])
       :row_heading(line, level) => ids.add(cell, "row", contents.rows[line][..=level])
       :column_heading(line, level) => ids.add(cell, "col", contents.columns[line][..=level])
@@ -101,7 +102,7 @@ fn name_in(labels: [Text]) -> Str { labels[labels.size - 1] }
 
 // A blank title isn't a heading, so a screen reader shouldn't announce it as one.
 fn Writer.title(self, cell: Cell, title: Str) -> Html {
-  if title.is_blank() { return "<td rowspan=\"{span(cell.rows.size())}\"></td>" }
+  if is_blank(title) { return "<td rowspan=\"{span(cell.rows.size())}\"></td>" }
   @heading(cell, "col", title)
 }
 
@@ -126,8 +127,19 @@ fn heading_text(label: Str, is_total: Bool) -> Text {
     shows_nuls(result, label)
   }
 
-  if not label.is_blank() { return without_nuls(label) }
+  if not is_blank(label) { return without_nuls(label) }
   if is_total { "Total" } else { "(blank)" }
+}
+
+// `Str.is_blank` only knows whitespace, so it would miss a direction mark or a soft hyphen.
+fn is_blank(text: Str) -> Bool {
+  claim result == shows_nothing(text)
+
+  for char in text.chars {
+    if not char.is_space() and not unicode.is_default_ignorable(char) { return false }
+  }
+
+  true
 }
 
 // Every character is whitespace or one of Unicode's default ignorable code points. Those are
@@ -161,7 +173,7 @@ fn Writer.headers(self, cell: Cell) -> Text? {
   var headings = @layout.headings_of(cell)
   level = cell.columns.start
   if @layout.role_of(cell) is :row_heading(_, _) | :row_name(_)
-      and not @contents.titles[level].is_blank() {
+      and not is_blank(@contents.titles[level]) {
     headings.push(@layout.cell_at(0, level))
   }
 
