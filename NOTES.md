@@ -25,6 +25,7 @@ None.
 19. A named id is the prefix, then `row` or `col`, then the labels from the outermost heading to its own, joined by hyphens. A title's is the prefix, `title` and its text. Where headings share a name, the totals come first, with the measures' names under them, and then the others, each in the markup's order. The first has exactly that id, and the rest add `:2`, `:3` and so on. Nothing else about the other headings affects it.
 20. A label goes into a named id as it was given, and never as its stand-in. A to Z become lower case, each space becomes a hyphen, and the rest is written as in a prefix.
 21. A heading that isn't a total never changes a total's named id.
+22. Two tables never share an id, whichever kind each has, if their prefixes differ and neither has `row`, `col` or `title` as one of its hyphen-separated parts.
 
 ## Other rules
 - A table of no records keeps only its corner titles. Every branch is empty, so all are pruned, totals too.
@@ -36,7 +37,7 @@ None.
 - A heading that's longer than HTML's limits on spans is repeated in pieces that fit. A browser would cut it, which would shift the cells after it. That includes a total's heading over more measures than one cell can span.
 - Where a long heading is repeated in pieces, a cell names the piece that's in its own row or column. An inner heading that lies across the cut stays whole, and names the piece where it begins.
 - Whitespace includes Unicode's spaces and line breaks. A NUL isn't blank. Text that isn't blank is never trimmed.
-- Any text will do as an id prefix. Spaces and other awkward characters in it are percent-encoded.
+- Any text is accepted as an id prefix, even one that rule 22 doesn't cover. Spaces and other awkward characters in it are percent-encoded.
 - An empty caption is left out.
 - Equal names stay separate measures. Under a total, names and figures have the class `total`.
 - A table of measures needs at least one. Asking for it with none panics.

@@ -54,12 +54,13 @@ demo/main.stet prints a whole page, with styles. Build it with `stet build demo/
 | `add_rows(title, key, total:, order:)` | Adds a level of headings down the side, inside those added before. The title goes in the corner. |
 | `add_columns(key, total:, order:)` | Adds a level of headings across the top. |
 | `tabulate(value, combine)` | Returns a `Table`. Each cell that has records gets `combine` of their values, in the records' order. Totals do too, so a mean, a median or a count of distinct values comes out right. |
-| `table.html(id_prefix, format, caption:, ids:)` | Returns the `<table>` as an `Html`, with all text escaped. Give each table on a page its own `id_prefix`. `ids` is `:positional` (the default) or [`:named`](#linking-to-a-heading). |
+| `table.html(id_prefix, format, caption:, ids:)` | Returns the `<table>` as an `Html`, with all text escaped. `ids` is `:positional` (the default) or [`:named`](#linking-to-a-heading). |
 | `table.rows`, `columns`, `figures` | Hold the labels, just as you gave them, and the figures, for other uses. `figures[row][column]` is none where there are no records. |
 
 - **Keys** can be text, integers, decimals, dates, or anything else that can be ordered, printed and used in a Map. `Labeled { key, label }` sorts by one thing and shows another.
 - **`order`** is `:ascending` (the default), `:descending` or `:as_found`. Text is ordered by its bytes.
 - **`total`** is `:omitted` (the default), `:first(label)` or `:last(label)`. It adds a heading that stands for all the others on its level. On the outermost level that's the grand total, and on an inner level it's a subtotal for each parent.
+- **`id_prefix`** begins each heading's id. With several tables on a page, **give each a different prefix, and never use `row`, `col` or `title` as one of a prefix's hyphen-separated parts.** Then no two tables share an id, whichever kind each has. So `sales`, `sales-americas` and `sales-colombia` can go together, but `sales-row-americas` breaks the rule. The package doesn't check this for you.
 - **A blank label** reads `(blank)` in the markup, or `Total` if it's a total's. Headings are still grouped and ordered by their keys. A blank title gives a plain corner cell, which no heading names. A figure or a caption gets no stand-in.
 - **A label, a measure's name or a title is blank** if it's empty, or if every character in it is whitespace or one of Unicode's default ignorable code points, such as a direction mark or a soft hyphen. Those are U+00AD, 034F, 061C, 115F–1160, 17B4–17B5, 180B–180F, 200B–200F, 202A–202E, 2060–206F, 3164, FE00–FE0F, FEFF, FFA0, FFF0–FFF8, 1BCA0–1BCA3, 1D173–1D17A and E0000–E0FFF. Nothing else counts, whatever a font draws. Text that has any other character keeps its invisible ones.
 - **A NUL** in a heading, title, caption or figure is written as U+FFFD, since a browser would drop it.
@@ -152,7 +153,7 @@ To work out an id, join these with hyphens:
 - **Labels are taken as you gave them,** untrimmed and with no stand-in. An empty city in North is `sales-row-north-`, and a NUL is `%00`. A corner with a blank title has no id.
 - **If headings would share an id,** the first keeps it, and the rest add `:2`, `:3` and so on. Totals come first, wherever they stand, and a measure's name under a total counts as one. So beside the total "Total", a customer called "Total" is `sales-row-total:2`. Among the totals, and then among the others, the markup's order decides, which is row by row, from left to right. So the rows `OSLO` and `Oslo` are `sales-row-oslo` and `sales-row-oslo:2`, and a link can still move if new records bring such a twin. The same goes for equal labels, for "East" in "North" beside "North East", and for the pieces of a heading that spans over 1,000 columns or 65,534 rows. The headings inside a numbered one don't take its number.
 - **In a link,** write the id as it is after the `#`. In a style, `[id="sales-row-r%26d"]` works for any id, whereas a `#` selector needs `%`, `:`, `.` and `~` to be escaped.
-- **With several tables on a page,** don't make one's prefix by adding `-row`, `-col` or `-title` to another's, since their ids could then be the same.
+- **With several tables on a page,** follow [the rule for `id_prefix`](#using-it). Otherwise one's labels can spell out another's prefix: `sales` and `sales-row-americas` can both give `sales-row-americas-col-total`.
 
 ## What's proved
 Of the rows, columns and figures:

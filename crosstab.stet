@@ -236,10 +236,12 @@ pub type Table<F: Owned> {
 }
 
 // Returns a <table> element. `format` gives the text of each figure, and isn't called for a cell
-// that has no records. The headings' ids begin with `id_prefix`, so give each table on a page its
-// own. A blank label reads "(blank)", or "Total" if it's a total's, and a NUL is written as U+FFFD.
-// Text is blank if it has only whitespace and Unicode's default ignorable code points. Nothing else
-// counts, whatever a font draws.
+// that has no records. A blank label reads "(blank)", or "Total" if it's a total's, and a NUL is
+// written as U+FFFD. Text is blank if it has only whitespace and Unicode's default ignorable code
+// points. Nothing else counts, whatever a font draws.
+//
+// The headings' ids begin with `id_prefix`. Two tables never share an id if their prefixes differ,
+// and neither has "row", "col" or "title" as one of its hyphen-separated parts.
 //
 // With `ids: :named`, an id is made from labels, so that a page can link to it. Hyphens join the
 // prefix, "row", "col" or "title", and the labels from the outermost heading inward, as in
