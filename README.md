@@ -57,7 +57,7 @@ demo/main.stet prints a whole page, with styles. Build it with `stet build demo/
 | `table.html(id_prefix, format, caption:, ids:)` | Returns the `<table>` as an `Html`, with all text escaped. `ids` is `:positional` (the default) or [`:named`](#linking-to-a-heading). |
 | `table.rows`, `columns`, `figures` | Hold the labels, just as you gave them, and the figures, for other uses. `figures[row][column]` is none where there are no records. |
 
-- **Keys** can be text, integers, decimals, dates, or anything else that can be ordered, printed and used in a Map. `Labeled { key, label }` sorts by one thing and shows another.
+- **Keys** can be text, integers, decimals, dates, or anything else that can be ordered, printed and used in a Map. `Labeled { key, label }` sorts by one thing and shows another. Keys that merely read alike, such as `Oslo` with and without a trailing space, are separate headings unless your key function cleans them.
 - **`order`** is `:ascending` (the default), `:descending` or `:as_found`. Text is ordered by its bytes.
 - **`total`** is `:omitted` (the default), `:first(label)` or `:last(label)`. It adds a heading that stands for all the others on its level. On the outermost level that's the grand total, and on an inner level it's a subtotal for each parent.
 - **`id_prefix`** begins each heading's id. With several tables on a page, **give each a different prefix, and never use `row`, `col` or `title` as one of a prefix's hyphen-separated parts.** Then no two tables share an id, whichever kind each has. So `sales`, `sales-americas` and `sales-colombia` can go together, but `sales-row-americas` breaks the rule. The package doesn't check this for you.
@@ -103,7 +103,7 @@ fn main() {
 | `measures.add(name, value, combine, format)` | Adds a measure after the others. |
 | `measures.add_with_base(name, value, combine, base, format)` | Adds one whose `format` is given the figure and its base, to show a share, a difference or an index. |
 | `measures.tabulate(names:)` | Returns a `Table<Text>`. Its `figures` are the formatted texts, so its `html` only needs `text => text`. Its `rows` or `columns` have the names last. |
-| `percent`, `decimal_percent` | Format two Ints, or two Decimals, as in `66.7%`. Halves round away from zero, and a base of zero gives `n/a`. |
+| `percent`, `decimal_percent` | Format two Ints, or two Decimals, as in `66.7%`. Halves round away from zero, and a base of zero gives `n/a`. A share of a negative base is the plain quotient, so 100 of -200 is `-50.0%`. |
 
 **`names`** is `:across` (the default) or `:down(title)`. The names are the innermost headings on that side, so each of its columns or rows, totals included, becomes one for each measure. A blank name reads `(blank)`.
 
@@ -151,7 +151,9 @@ To work out an id, join these with hyphens:
 | The rows R&D and Ålesund | `sales-row-r%26d` and `sales-row-%C3%85lesund` |
 
 - **Labels are taken as you gave them,** untrimmed and with no stand-in. An empty city in North is `sales-row-north-`, and a NUL is `%00`. A corner with a blank title has no id.
-- **If headings would share an id,** the first keeps it, and the rest add `:2`, `:3` and so on. Totals come first, wherever they stand, and a measure's name under a total counts as one. So beside the total "Total", a customer called "Total" is `sales-row-total:2`. Among the totals, and then among the others, the markup's order decides, which is row by row, from left to right. So the rows `OSLO` and `Oslo` are `sales-row-oslo` and `sales-row-oslo:2`, and a link can still move if new records bring such a twin. The same goes for equal labels, for "East" in "North" beside "North East", and for the pieces of a heading that spans over 1,000 columns or 65,534 rows. The headings inside a numbered one don't take its number.
+- **If headings would share an id,** the first keeps it, and the rest add `:2`, `:3` and so on. Totals come first, wherever they stand, and a measure's name under a total counts as one. So beside the total "Total", a customer called "Total" is `sales-row-total:2`. Among the totals, and then among the others, the markup's order decides, which is row by row, from left to right. So the rows `OSLO` and `Oslo` are `sales-row-oslo` and `sales-row-oslo:2`. The same goes for equal labels, for "East" in "North" beside "North East", and for the pieces of a heading that spans over 1,000 columns or 65,534 rows. The headings inside a numbered one don't take its number.
+- **A link can move to another heading with the same name** whenever one of them is added or removed, or their order changes. Without `OSLO`, Oslo's id is `sales-row-oslo`, and `sales-row-oslo:2` leads nowhere. `:descending` swaps the two ids, and under `:as_found` so can reordering the records. A total's link moves only if it shares its name with another total, as the subtotals of `OSLO` and `Oslo` do.
+- **Named ids make the markup much larger** where labels are long, deep or not ASCII, since each cell repeats the ids of all its headings.
 - **In a link,** write the id as it is after the `#`. In a style, `[id="sales-row-r%26d"]` works for any id, whereas a `#` selector needs `%`, `:`, `.` and `~` to be escaped.
 - **With several tables on a page,** follow [the rule for `id_prefix`](#using-it). Otherwise one's labels can spell out another's prefix: `sales` and `sales-row-americas` can both give `sales-row-americas-col-total`.
 
@@ -183,6 +185,7 @@ Of the named ids that are chosen for one table, before they're written into the 
 - An id gets a number, such as `:2`, exactly if another heading already has it without one.
 
 Of the text that's chosen for the markup, before it's escaped:
+- Text counts as blank exactly if every character in it is whitespace or in the list above.
 - Given a label, and whether it's a total's, the heading's text is never blank and has no NUL. A blank label gives `(blank)`, or `Total` for a total.
 - In any other label, and in a title, caption or figure, replacing NULs turns each into one U+FFFD, and changes no other character.
 
@@ -193,16 +196,18 @@ Where the proofs stop:
 - None is about the finished HTML.
 
 ## What's only tested
-Writing the layout as HTML is only tested. That covers the elements, the caption, the titles, escaping, empty cells, and the spans, ids, `scope`, `headers` and classes as they appear in the markup. It also covers which headings count as totals, that every heading gets its stand-in and nothing else changes for it, and that no NUL gets into the markup. Also only tested are showing a `Labeled` key as its label, the order in which a cell names its headings, that a row heading names its title, how often your functions are called, and passing on their failures.
+Writing the layout as HTML is only tested. That covers the elements, the caption, the titles, escaping, empty cells, and the spans, ids, `scope`, `headers` and classes as they appear in the markup. It also covers which headings count as totals, that every heading gets its stand-in and nothing else changes for it, that a blank title gives a plain corner, and that no NUL gets into the markup. Also only tested are showing a `Labeled` key as its label, the order in which a cell names its headings, that a row heading names its title, how often your functions are called, and passing on their failures.
 
-That a link to a named id reaches the right heading, and still does after you add records, is only tested. That covers how an id is made from the labels, which heading keeps a shared id, and which numbers the others get. It's also only tested that asking for named ids changes nothing else in the table.
+That a link to a named id reaches the right heading, and moves only as described above, is only tested. That covers how an id is made from the labels, which heading keeps a shared id, which numbers the others get, and that only another total can take a total's id. It's also only tested that asking for named ids changes nothing else in the table, and that tables whose prefixes follow the rule share no id.
 
 The tests in tests/ read the markup back as a browser would place it. No real browser or screen reader is involved.
 - model.tests compares generated tables with a slow model, with and without measures, bases and named ids.
 - named.tests has worked examples of named ids, and of headings that share a name.
+- links.tests adds records to generated tables, and checks that the totals keep their ids.
+- prefixes.tests tries to give one table another's ids.
 - measures.tests, shares.tests and percent.tests have worked examples, and count the calls of your functions.
 - limits.tests has tables that pass HTML's limits on spans, and tries the limits on levels.
-- readable.tests has blank labels, and keys that differ only by a NUL.
+- readable.tests has blank and invisible labels, and keys that differ only by a NUL.
 - text.tests puts generated text everywhere that yours can go.
 - types.tests has dates and decimals as keys, and figures that are optional.
 

@@ -247,7 +247,8 @@ pub type Table<F: Owned> {
 // prefix, "row", "col" or "title", and the labels from the outermost heading inward, as in
 // "sales-row-north-new-york". In a label, A to Z become lower case, a space becomes a hyphen, and
 // the rest is percent-encoded. If headings would share an id, totals come first, and then the
-// markup's order decides. The first keeps the id, and the rest add ":2", ":3" and so on.
+// markup's order decides. The first keeps the id, and the rest add ":2", ":3" and so on. So a link
+// can move if a heading with the same name is added or removed, or if their order changes.
 pub fn Table.html<F: Owned, E>(
   self,
   id_prefix: Str,

@@ -139,6 +139,15 @@ test "a total, or else the first heading with a name, keeps it, and the rest are
   expect ids_of_cities(["All"], :last("All")) == ["t-row-all:2", "t-row-all"]
 }
 
+test "a link moves if a heading with the same name is removed, or if their order changes" {
+  records = sales_in(["OSLO", "Oslo", "OSLO"])
+  for (start, end, id) in [(0, 2, "t-row-oslo:2"), (1, 2, "t-row-oslo"), (1, 3, "t-row-oslo")] {
+    var sheet = Crosstab(records[start..end])
+    sheet.add_rows("", sale => sale.city, order: :as_found)
+    expect cell_with(sums_of(sheet, prefix: "t"), "Oslo").id == id
+  }
+}
+
 test "a numbered repeat never takes another heading's name" {
   expect ids_of_cities(["Oslo", "OSLO", "Oslo 2", "Oslo:2"])
     == ["t-row-oslo", "t-row-oslo:2", "t-row-oslo-2", "t-row-oslo%3A2"]
