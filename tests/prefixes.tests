@@ -70,7 +70,14 @@ test "prefixes that follow the rule share no id, even if they begin alike" {
   }
 }
 
-test "any two prefixes that follow the rule share no id" (stem: Text, end: Text, other_end: Text) {
+// `can_imitate` writes tables for each hyphen, so thousands of them would take minutes.
+type Short = Text where it.size <= 40
+
+test "any two prefixes that follow the rule share no id" (
+  stem: Short,
+  end: Short,
+  other_end: Short,
+) {
   if follow_the_rule(stem + end, stem + other_end) {
     expect not can_imitate(stem + end, stem + other_end)
   }
