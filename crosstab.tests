@@ -1,6 +1,7 @@
-data Sale { region: Text, city: Text, year: Int, quarter: Int, amount: Int }
+import ./tests/helpers { Refused }
+import ./tests/sales { Sale, Totals, by_city_and_year, sums_of }
 
-const sales: List<Sale> = [
+const unsorted_sales: List<Sale> = [
   Sale { region: "South", city: "Rome", year: 2026, quarter: 1, amount: 70 },
   Sale { region: "North", city: "Oslo", year: 2025, quarter: 4, amount: 10 },
   Sale { region: "North", city: "Oslo", year: 2025, quarter: 4, amount: 20 },
@@ -8,20 +9,10 @@ const sales: List<Sale> = [
   Sale { region: "North", city: "Oslo", year: 2026, quarter: 2, amount: 0 },
 ]
 
-fn by_place_and_year(records: [Sale]) -> Crosstab<Sale> {
-  var sheet = Crosstab(records)
-  sheet.add_rows("Region", sale => sale.region, total: :last("World"))
-  sheet.add_rows("City", sale => sale.city, total: :last("All"))
-  sheet.add_columns(sale => sale.year)
-  sheet
-}
-
-fn sums_of(sheet: Crosstab<Sale>) -> Table<Int> {
-  sheet.tabulate(sale => sale.amount, amounts => amounts.sum())
-}
+const row_totals = Totals { regions: :last("World"), cities: :last("All"), years: :omitted }
 
 test "a cell with no records is none, and one whose records add up to zero is zero" {
-  sums = sums_of(by_place_and_year(sales))
+  sums = sums_of(by_city_and_year(unsorted_sales, row_totals))
   expect sums.rows.map(labels => labels.join("/"))
     == ["North/Bergen", "North/Oslo", "North/All", "South/Rome", "South/All", "World"]
   expect sums.columns == [["2025"], ["2026"]]
@@ -29,25 +20,25 @@ test "a cell with no records is none, and one whose records add up to zero is ze
 }
 
 test "a subtotal is the mean of the records, and not of the cities' means" {
-  means =
-    by_place_and_year(sales).tabulate(sale => sale.amount, amounts => amounts.sum() / amounts.size)
+  means = by_city_and_year(unsorted_sales, row_totals)
+    .tabulate(sale => sale.amount, amounts => amounts.sum() / amounts.size)
   expect means.figures[..3].map(row => row[0]) == [60, 15, 30]
 }
 
 test "a side with no levels has one heading, over all the records" {
-  sums = sums_of(Crosstab(sales))
+  sums = sums_of(Crosstab(unsorted_sales))
   expect sums.rows == [["Total"]] and sums.columns == [["Total"]] and sums.figures == [[160]]
 }
 
 test "a labeled key is sorted by its key, and shown as its label" {
   seasons = ["Winter", "Spring", "Summer", "Autumn"]
-  var sheet = Crosstab(sales)
+  var sheet = Crosstab(unsorted_sales)
   sheet.add_columns(sale => Labeled { key: sale.quarter, label: seasons[sale.quarter - 1] })
   expect sums_of(sheet).columns == [["Winter"], ["Spring"], ["Autumn"]]
 }
 
 test "labeled keys are the same only if both their keys and their labels are" {
-  var sheet = Crosstab(sales)
+  var sheet = Crosstab(unsorted_sales)
   sheet.add_rows("", sale => Labeled { key: sale.year, label: "Year" })
   sheet.add_columns(sale => Labeled { key: 1, label: sale.region })
   sums = sums_of(sheet)
@@ -56,15 +47,13 @@ test "labeled keys are the same only if both their keys and their labels are" {
 }
 
 test "a key that reads like the total isn't mistaken for it" {
-  var sheet = Crosstab(sales)
+  var sheet = Crosstab(unsorted_sales)
   sheet.add_rows("Region", sale => sale.region, total: :first("North"))
   expect sums_of(sheet).figures == [[160], [90], [70]]
 }
 
-data Refused {}
-
 test "a failure in the caller's function is passed on, and adds no level" {
-  var sheet = Crosstab(sales)
+  var sheet = Crosstab(unsorted_sales)
   expect sheet.add_rows("City", sale => if sale.amount > 0 {
     sale.city
   } else {
@@ -83,19 +72,19 @@ fn amount_or_refuse(amount: Int) -> Int {
 }
 
 test "a failure in a column's key, a value or a format is passed on too" {
-  var sheet = Crosstab(sales)
+  var sheet = Crosstab(unsorted_sales)
   expect sheet.add_columns(sale => amount_or_refuse(sale.amount)) fails Refused {}
   expect sums_of(sheet).columns == [["Total"]]
   expect sheet.tabulate(sale => amount_or_refuse(sale.amount), all => all.sum()) fails Refused {}
 
-  sums = sums_of(by_place_and_year(sales))
+  sums = sums_of(by_city_and_year(unsorted_sales, row_totals))
   expect sums.html("t", sum => "{amount_or_refuse(sum)}") fails Refused {}
 }
 
 fn markup_of(sheet: Crosstab<Sale>) -> Text { sums_of(sheet).html("t", sum => "{sum}").into_text() }
 
 test "headings span their children, and each cell names its headings" {
-  var sheet = Crosstab(sales[1..])
+  var sheet = Crosstab(unsorted_sales[1..])
   sheet.add_rows("Region", sale => sale.region)
   sheet.add_rows("City", sale => sale.city, total: :last("All"))
   sheet.add_columns(sale => sale.year)
@@ -120,7 +109,7 @@ test "headings span their children, and each cell names its headings" {
 }
 
 test "a table of no records has only its titles" {
-  var sheet = by_place_and_year([])
+  var sheet = by_city_and_year([], row_totals)
   sheet.add_columns(sale => sale.quarter, total: :last("All"))
   expect markup_of(sheet).lines()[1..6] == [
     `<thead>`,
@@ -133,13 +122,14 @@ test "a table of no records has only its titles" {
 
 test "a blank corner isn't a heading" {
   // An Html keeps the space before an attribute that's left out, if the tag has no other.
-  expect markup_of(Crosstab(sales)).contains(`<tr><td ></td><th id="t-r0c1" scope="col">Total</th>`)
-  expect markup_of(Crosstab(sales)).contains(`<tr><th id="t-r1c0" scope="row">Total</th>`)
+  expect markup_of(Crosstab(unsorted_sales))
+    .contains(`<tr><td ></td><th id="t-r0c1" scope="col">Total</th>`)
+  expect markup_of(Crosstab(unsorted_sales)).contains(`<tr><th id="t-r1c0" scope="row">Total</th>`)
 }
 
 test "no text that's passed in becomes markup" {
   attack = `"><script>`
-  var sheet = Crosstab(sales)
+  var sheet = Crosstab(unsorted_sales)
   sheet.add_rows(attack, _ => attack, total: :first(attack))
   sheet.add_columns(_ => attack, total: :last(attack))
   text = sums_of(sheet).html(attack, _ => attack, caption: attack).into_text()
@@ -147,13 +137,13 @@ test "no text that's passed in becomes markup" {
 }
 
 test "an id prefix can have spaces" {
-  text = sums_of(Crosstab(sales)).html("New York", sum => "{sum}").into_text()
+  text = sums_of(Crosstab(unsorted_sales)).html("New York", sum => "{sum}").into_text()
   expect text.contains(`<td headers="New%20York-r1c0 New%20York-r0c1">160</td>`)
 }
 
 test "combine and format are called once for each cell that has records, and for no other" {
   var sizes = List<Int>(), formatted = 0
-  counts = by_place_and_year(sales).tabulate(
+  counts = by_city_and_year(unsorted_sales, row_totals).tabulate(
     _ => 1,
     ones => {
       sizes.push(ones.size)
@@ -171,7 +161,7 @@ test "combine and format are called once for each cell that has records, and for
 
 test "each key and value is asked for once for each record" {
   var down = List<Int>(), across = List<Int>(), values = List<Int>()
-  var sheet = Crosstab(sales)
+  var sheet = Crosstab(unsorted_sales)
   sheet.add_rows("Year", sale => noted_year(edit down, sale), total: :last("All"))
   sheet.add_columns(sale => noted_year(edit across, sale), total: :last("All"))
   _ = sheet.tabulate(sale => noted_year(edit values, sale), years => years.size)

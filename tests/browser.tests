@@ -30,6 +30,11 @@ pub fn Grid.at(self, row: Int, column: Int) -> read Cell { @cells[@places[row][c
 
 pub fn Grid.width(self) -> Int { @places[0].size }
 
+// The first cell in the markup that has this text.
+pub fn Grid.cell_with(self, text: Str) -> read Cell {
+  @cells.first_where(cell => cell.text == text) else panic("no cell has that text")
+}
+
 // All the ids, in the markup's order.
 pub fn Grid.ids(self) -> List<Text> { @cells.filter_map(cell => cell.id) }
 

@@ -4,19 +4,15 @@
 import crosstab { Crosstab, Ids, Names }
 import sim
 import tasks
-import ./browser { Grid, read_table }
-
-fn shown(sheet: Crosstab<Int>, ids: Ids = :positional) -> Grid {
-  sums = sheet.tabulate(number => number, all => all.sum())
-  read_table(sums.html("t", sum => "{sum}", ids: ids).text())
-}
+import ./browser { Grid }
+import ./helpers { shown, sums_of_numbers }
 
 test "a heading too wide for a browser is repeated, and each cell names the piece above it" {
   numbers = List.filled_by(1001, number => number)
   var sheet = Crosstab(numbers)
   sheet.add_columns(_ => "wide", total: :last("all"))
   sheet.add_columns(number => number)
-  grid = shown(sheet)
+  grid = shown(sums_of_numbers(sheet))
   expect grid.cells.filter(cell => cell.text == "wide").map(cell => cell.width) == [1000, 1]
   for x in 1..=1001 {
     expect grid.at(1, x).names([grid.at(0, x)])
@@ -30,7 +26,7 @@ test "a heading too tall for a browser is repeated, and each cell names the piec
   var sheet = Crosstab(numbers)
   sheet.add_rows("", _ => "tall", total: :last("all"))
   sheet.add_rows("", number => number)
-  grid = shown(sheet)
+  grid = shown(sums_of_numbers(sheet))
   expect grid.cells.filter(cell => cell.text == "tall").map(cell => cell.height) == [65_534, 3]
   for y in 1..=65_537 {
     expect grid.at(y, 1).names([grid.at(y, 0)])
@@ -44,7 +40,7 @@ test "a heading that lies across a cut in its parent stays whole, and names the 
   sheet.add_columns(_ => "wide")
   sheet.add_columns(number => number / 12)
   sheet.add_columns(number => number % 12)
-  grid = shown(sheet)
+  grid = shown(sums_of_numbers(sheet))
   last_dozen = grid.at(1, 997)
   expect last_dozen.text == "83" and last_dozen.width == 12
   expect grid.at(0, 1000) != grid.at(0, 1001) and last_dozen.names([grid.at(0, 1000)])
@@ -54,11 +50,11 @@ test "a heading that lies across a cut in its parent stays whole, and names the 
   }
 }
 
-const one_record: List<Int> = [7]
+const just_seven: List<Int> = [7]
 
 // The outermost level of each side has a total, whose heading spans all of that side's levels.
 fn with_levels(rows: Int, columns: Int) -> Crosstab<Int> {
-  var sheet = Crosstab(one_record)
+  var sheet = Crosstab(just_seven)
   sheet.add_rows("", number => number, total: :last("all"))
   sheet.add_columns(number => number, total: :last("all"))
   for _ in 1..rows { sheet.add_rows("", number => number) }
@@ -84,14 +80,14 @@ test "a side may have 1,000 levels, and no more" {
 
 test "a total's heading spans all of the most levels of rows" {
   set_time_limit(120s)
-  grid = shown(with_levels(1000, 1))
+  grid = shown(sums_of_numbers(with_levels(1000, 1)))
   expect grid.at(2, 0).text == "all" and grid.at(2, 0).width == 1000
   expect grid.at(2, 1000).names([grid.at(2, 0), grid.at(0, 1000)])
 }
 
 test "a table with the most levels on both sides can be written" {
   set_time_limit(120s)
-  grid = shown(with_levels(1000, 1000))
+  grid = shown(sums_of_numbers(with_levels(1000, 1000)))
   expect grid.places.size == 1002 and grid.width() == 1002
   expect grid.at(0, 1001).text == "all" and grid.at(0, 1001).height == 1000
 
@@ -106,7 +102,7 @@ fn with_measures(sheet: Crosstab<Int>, count: Int, names: Names, ids: Ids = :pos
     measures.add("m{at}", number => number, all => all.sum(), sum => "{sum}")
   }
 
-  read_table(measures.tabulate(names).html("t", text => text, ids: ids).text())
+  shown(measures.tabulate(names), ids: ids)
 }
 
 test "a cut can fall among one heading's measures, whose figures name their own pieces" {
@@ -153,11 +149,11 @@ test "each piece of a long heading has its own named id, and its children's aren
   sheet.add_columns(_ => "wide")
   sheet.add_columns(number => number / 12)
   sheet.add_columns(number => number % 12)
-  grid = shown(sheet, :named)
+  grid = shown(sums_of_numbers(sheet), ids: :named)
   expect grid.ids()[..3] == ["t-col-wide", "t-col-wide:2", "t-col-wide:3"]
   expect grid.at(3, 1001).headers
     == ["t-row-total", "t-col-wide:2", "t-col-wide-83", "t-col-wide-83-4"]
-  expect grid == shown(sheet).with_ids(grid.ids())
+  expect grid == shown(sums_of_numbers(sheet)).with_ids(grid.ids())
 }
 
 test "each piece of a total's heading has its own named id" {
@@ -169,7 +165,7 @@ test "each piece of a total's heading has its own named id" {
 }
 
 test "every piece of a total's heading is numbered before any of a key with its name" {
-  var sheet = Crosstab(one_record)
+  var sheet = Crosstab(just_seven)
   sheet.add_columns(_ => "all", total: :last("all"))
   expect with_measures(sheet, 1001, :across, :named).ids()[..4]
     == ["t-col-all:3", "t-col-all:4", "t-col-all", "t-col-all:2"]

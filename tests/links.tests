@@ -1,24 +1,14 @@
 // Checks that a link to a named id leads where its author meant it to.
 
 import crosstab { Crosstab, Order, Total }
-import ./browser { Grid, read_table }
-
-data Sale { region: Text = "North", customer: Text, amount: Int = 1 }
-
-fn sums_of(sheet: Crosstab<Sale>) -> Grid {
-  sums = sheet.tabulate(sale => sale.amount, amounts => amounts.sum())
-  read_table(sums.html("sales", sum => "{sum}", ids: :named).text())
-}
-
-fn headers_of(grid: Grid, figure: Str) -> Text {
-  cell = grid.cells.first_where(cell => cell.text == figure) else panic("no cell has that figure")
-  cell.headers.join(" ")
-}
+import ./browser { Grid }
+import ./helpers { shown }
+import ./sales { Sale, add_revenue, with_named_ids }
 
 fn by_customer(sales: [Sale], total: Total) -> Grid {
   var sheet = Crosstab(sales)
   sheet.add_rows("Customer", sale => sale.customer, total)
-  sums_of(sheet)
+  with_named_ids(sheet)
 }
 
 const acme_and_total: List<Sale> = [
@@ -29,13 +19,13 @@ const acme_and_total: List<Sale> = [
 test "a customer called Total doesn't take the total's id, wherever the total stands" {
   total = each(Total.last("Total"), Total.first("Total"))
   two = by_customer(acme_and_total, total)
-  expect headers_of(two, "105") == "sales-row-total sales-col-total"
-  expect headers_of(two, "5") == "sales-row-total:2 sales-col-total"
+  expect two.cell_with("105").headers == ["sales-row-total", "sales-col-total"]
+  expect two.cell_with("5").headers == ["sales-row-total:2", "sales-col-total"]
 
   three = by_customer(acme_and_total + [Sale { customer: "TOTAL", amount: 2 }], total)
-  expect headers_of(three, "107") == "sales-row-total sales-col-total"
-  expect headers_of(three, "2") == "sales-row-total:2 sales-col-total"
-  expect headers_of(three, "5") == "sales-row-total:3 sales-col-total"
+  expect three.cell_with("107").headers == ["sales-row-total", "sales-col-total"]
+  expect three.cell_with("2").headers == ["sales-row-total:2", "sales-col-total"]
+  expect three.cell_with("5").headers == ["sales-row-total:3", "sales-col-total"]
 }
 
 test "a measure's name under a total keeps its id too" {
@@ -43,12 +33,15 @@ test "a measure's name under a total keeps its id too" {
   sheet.add_columns(sale => sale.region)
   sheet.add_columns(sale => sale.customer, total: :last("Total"))
   var measures = sheet.measures()
-  measures.add("Revenue", sale => sale.amount, amounts => amounts.sum(), sum => "{sum}")
-  grid = read_table(measures.tabulate().html("sales", text => text, ids: :named).text())
-  expect headers_of(grid, "105")
-    == "sales-row-total sales-col-north sales-col-north-total sales-col-north-total-revenue"
-  expect headers_of(grid, "5")
-    == "sales-row-total sales-col-north sales-col-north-total:2 sales-col-north-total-revenue:2"
+  add_revenue(edit measures)
+  grid = shown(measures.tabulate(), "sales", :named)
+  expect grid.cell_with("105").headers == [
+    "sales-row-total", "sales-col-north", "sales-col-north-total", "sales-col-north-total-revenue",
+  ]
+  expect grid.cell_with("5").headers == [
+    "sales-row-total", "sales-col-north", "sales-col-north-total:2",
+    "sales-col-north-total-revenue:2",
+  ]
 }
 
 test "a heading on an outer level doesn't take a subtotal's id" {
@@ -60,7 +53,9 @@ test "a heading on an outer level doesn't take a subtotal's id" {
   var sheet = Crosstab(sales)
   sheet.add_rows("Region", sale => sale.region, order: :descending)
   sheet.add_rows("City", sale => sale.customer, total: :last("Total"))
-  expect sums_of(sheet).cells.filter(cell => cell.scope == "row").map(cell => (cell.text, cell.id))
+  expect with_named_ids(sheet).cells
+      .filter(cell => cell.scope == "row")
+      .map(cell => (cell.text, cell.id))
     == [
       ("North Total", "sales-row-north-total:2"),
       ("Rome", "sales-row-north-total-rome"),
@@ -113,7 +108,7 @@ fn ids_of_totals(records: [[Label; 3]], shape: Shape) -> List<Text> {
     measures.tabulate(if shape.are_names_down { :down("") } else { :across })
   }
 
-  grid = read_table(texts.html("t", text => text, ids: :named).text())
+  grid = shown(texts, ids: :named)
   grid.cells.filter(cell => cell.is_total).filter_map(cell => cell.id)
 }
 

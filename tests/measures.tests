@@ -3,7 +3,8 @@
 import crosstab { Crosstab, Table }
 import sim
 import tasks
-import ./sales { Sale, add_count, add_mean, add_revenue, by_region_and_year, five_sales, shown }
+import ./helpers { shown }
+import ./sales { Sale, add_count, add_mean, add_revenue, by_region_and_year, five_sales }
 
 test "measures of different types stand side by side under each column, totals included" {
   sheet = by_region_and_year(:last("All regions"), :last("All years"))

@@ -1,7 +1,8 @@
 // Compares the markup, as a browser would read it, with a slow model that's written from the spec.
 
 import crosstab { Base, Crosstab, Order, Table }
-import ./browser { Cell, Grid, read_table }
+import ./browser { Cell, Grid }
+import ./helpers { shown }
 
 // There are few keys, so that records often share them.
 type Digit = Int where 0 <= it <= 2
@@ -302,7 +303,7 @@ fn check_table(
   expect figures.rows == rows.map(row => row.path.map(heading => heading.label))
   expect figures.columns == columns.map(column => column.path.map(heading => heading.label))
 
-  grid = read_table(figures.html("t", text => text).text())
+  grid = shown(figures)
   top = grid.head_height
   left = titles.size
   expect grid.places.size == top + rows.size and grid.width() == left + columns.size
@@ -330,8 +331,7 @@ fn check_table(
   for x, title in titles { names[(0, x)] = "t-title-{spelled(title.text)}" }
   add_names(edit names, "row", rows, beside)
   add_names(edit names, "col", columns, above)
-  expect read_table(figures.html("t", text => text, ids: :named).text())
-    == grid.with_ids(named_ids(grid, names))
+  expect shown(figures, ids: :named) == grid.with_ids(named_ids(grid, names))
 }
 
 test "any table agrees with the model" (keys: List<[Digit; 3]>, down: Side, across: Side) {
@@ -417,6 +417,6 @@ test "any label is spelled in a named id as the model spells it" (prefix: Text, 
   var sheet = Crosstab(records)
   sheet.add_rows("", _ => label)
   counts = sheet.tabulate(_ => 1, ones => ones.size)
-  grid = read_table(counts.html(prefix, count => "{count}", ids: :named).text())
+  grid = shown(counts, prefix, :named)
   expect grid.at(1, 0).id == "{prefix.percent_encode()}-row-{spelled(label)}"
 }

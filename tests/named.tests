@@ -1,33 +1,12 @@
 // Ids that are made from labels, so that a page can link to a heading.
 
-import crosstab { Crosstab, Ids, Labeled, Measures, Names, Total }
-import ./browser { Cell, Grid, read_table }
-import ./sales { Sale, add_count, add_revenue, five_sales }
-
-fn by_city_and_year(records: [Sale]) -> Crosstab<Sale> {
-  var sheet = Crosstab(records)
-  sheet.add_rows("Region", sale => sale.region, total: :last("All regions"))
-  sheet.add_rows("City", sale => sale.city, total: :last("Subtotal"))
-  sheet.add_columns(sale => sale.year, total: :last("All years"))
-  sheet
+import crosstab { Crosstab, Labeled, Total }
+import ./helpers { shown }
+import ./sales {
+  Sale, add_count, add_revenue, by_city_and_year, every_total, five_sales, sums_of, with_named_ids,
 }
 
-fn sums_of(sheet: Crosstab<Sale>, ids: Ids = :named, prefix: Str = "sales") -> Grid {
-  sums = sheet.tabulate(sale => sale.amount, amounts => amounts.sum())
-  read_table(sums.html(prefix, sum => "{sum}", ids: ids).text())
-}
-
-fn measures_of(measures: Measures<Sale>, names: Names) -> Grid {
-  read_table(measures.tabulate(names).html("sales", text => text, ids: :named).text())
-}
-
-fn cell_with(grid: Grid, text: Str) -> Cell {
-  grid.cells.first_where(cell => cell.text == text) else panic("no cell has that text")
-}
-
-fn sales_in(cities: [Str]) -> List<Sale> {
-  cities.map(city => Sale { region: "North", city, year: 2025, amount: 1 })
-}
+fn sales_in(cities: [Str]) -> List<Sale> { cities.map(city => Sale { city }) }
 
 const thirteen_ids: List<Text> = [
   "sales-title-region",
@@ -46,36 +25,38 @@ const thirteen_ids: List<Text> = [
 ]
 
 test "a named id has the heading's side and its labels, and cells name their headings by it" {
-  grid = sums_of(by_city_and_year(five_sales))
+  grid = with_named_ids(by_city_and_year(five_sales, every_total))
   expect grid.ids() == thirteen_ids
-  expect cell_with(grid, "700").headers
+  expect grid.cell_with("700").headers
     == ["sales-row-north", "sales-row-north-oslo", "sales-col-2026"]
-  expect cell_with(grid, "Oslo").headers == ["sales-row-north", "sales-title-city"]
+  expect grid.cell_with("Oslo").headers == ["sales-row-north", "sales-title-city"]
 }
 
 test "a new record moves positional ids, and leaves named ones alone" {
   six_sales = five_sales + [Sale { region: "East", city: "Riga", year: 2024, amount: 50 }]
-  grid = sums_of(by_city_and_year(six_sales))
+  grid = with_named_ids(by_city_and_year(six_sales, every_total))
   expect grid.ids().filter(id => thirteen_ids.has(id)) == thirteen_ids
   expect grid.ids().filter(id => not thirteen_ids.has(id))
     == ["sales-col-2024", "sales-row-east", "sales-row-east-riga", "sales-row-east-subtotal"]
-  expect cell_with(grid, "Oslo").id == "sales-row-north-oslo"
-  expect cell_with(sums_of(by_city_and_year(five_sales), :positional), "Oslo").id == "sales-r2c1"
-  expect cell_with(sums_of(by_city_and_year(six_sales), :positional), "Oslo").id == "sales-r4c1"
+  expect grid.cell_with("Oslo").id == "sales-row-north-oslo"
+  for (records, id) in [(five_sales, "sales-r2c1"), (six_sales, "sales-r4c1")] {
+    expect shown(sums_of(by_city_and_year(records, every_total)), "sales").cell_with("Oslo").id
+      == id
+  }
 }
 
 test "a measure's name counts as a label, on either side" {
-  sheet = by_city_and_year(five_sales)
+  sheet = by_city_and_year(five_sales, every_total)
   var measures = sheet.measures()
   add_revenue(edit measures)
   add_count(edit measures, "Number of sales")
 
-  across = measures_of(measures, :across)
-  expect cell_with(across, "700").headers
+  across = shown(measures.tabulate(:across), "sales", :named)
+  expect across.cell_with("700").headers
     == ["sales-row-north", "sales-row-north-oslo", "sales-col-2026", "sales-col-2026-revenue"]
   expect across.at(1, across.width() - 1).id == "sales-col-all-years-number-of-sales"
 
-  down = measures_of(measures, :down("Measure"))
+  down = shown(measures.tabulate(:down("Measure")), "sales", :named)
   expect down.at(3, 2).id == "sales-row-north-oslo-revenue"
   expect down.at(3, 2).headers == ["sales-row-north", "sales-row-north-oslo", "sales-title-measure"]
   expect down.ids().last() == "sales-row-all-regions-number-of-sales"
@@ -83,13 +64,14 @@ test "a measure's name counts as a label, on either side" {
 
 test "the lone total counts as a label, and a corner with no title has no id" {
   sheet = Crosstab(five_sales)
-  grid = sums_of(sheet)
-  expect cell_with(grid, "1600").headers == ["sales-row-total", "sales-col-total"]
+  grid = with_named_ids(sheet)
+  expect grid.cell_with("1600").headers == ["sales-row-total", "sales-col-total"]
   expect grid.at(0, 0).id is none
 
   var measures = sheet.measures()
   add_revenue(edit measures)
-  expect measures_of(measures, :across).at(1, 1).headers == ["sales-row-total", "sales-col-revenue"]
+  expect shown(measures.tabulate(:across), "sales", :named).at(1, 1).headers
+    == ["sales-row-total", "sales-col-revenue"]
 }
 
 test "a prefix is written as ever, and a label is encoded like one after its case and spaces" {
@@ -98,7 +80,7 @@ test "a prefix is written as ever, and a label is encoded like one after its cas
   sheet.add_rows("Cost Centre", sale => sale.city)
   sheet.add_columns(sale => sale.year)
   sheet.add_columns(_ => Labeled { key: 4, label: "Q4" })
-  expect sums_of(sheet, prefix: "Q4 Report").ids() == [
+  expect with_named_ids(sheet, prefix: "Q4 Report").ids() == [
     "Q4%20Report-title-cost-centre",
     "Q4%20Report-col-2025",
     "Q4%20Report-col-2025-q4",
@@ -114,7 +96,7 @@ fn ids_of_cities(cities: [Str], total: Total = :omitted) -> List<Text> {
   records = sales_in(cities)
   var sheet = Crosstab(records)
   sheet.add_rows("", sale => sale.city, total, :as_found)
-  sums_of(sheet, prefix: "t").ids()[1..]
+  with_named_ids(sheet, prefix: "t").ids()[1..]
 }
 
 test "a label goes into an id untrimmed, and not as its stand-in" {
@@ -144,7 +126,7 @@ test "a link moves if a heading with the same name is removed, or if their order
   for (start, end, id) in [(0, 2, "t-row-oslo:2"), (1, 2, "t-row-oslo"), (1, 3, "t-row-oslo")] {
     var sheet = Crosstab(records[start..end])
     sheet.add_rows("", sale => sale.city, order: :as_found)
-    expect cell_with(sums_of(sheet, prefix: "t"), "Oslo").id == id
+    expect with_named_ids(sheet, prefix: "t").cell_with("Oslo").id == id
   }
 }
 
@@ -159,7 +141,7 @@ test "headings on different levels can share a name, and a parent's number isn't
     Sale { region: "North East", city: "Hull", year: 2025, amount: 2 },
   ]
 
-  expect sums_of(by_city_and_year(records)).cells
+  expect with_named_ids(by_city_and_year(records, every_total)).cells
       .filter(cell => cell.column == 2)[1..4]
       .map(cell => cell.headers)
     == [
@@ -175,7 +157,7 @@ test "equal titles and measures are numbered, and a blank title doesn't count" {
   var measures = sheet.measures()
   add_revenue(edit measures, "Sales")
   add_count(edit measures, "Sales")
-  grid = measures_of(measures, :down("-"))
+  grid = shown(measures.tabulate(:down("-")), "sales", :named)
   expect grid.cells[..3].map(cell => cell.id) == [none, "sales-title--", "sales-title--:2"]
   expect grid.ids().last_items(2) == ["sales-row-1-1-sales", "sales-row-1-1-sales:2"]
   expect grid.at(2, 2).headers == ["sales-row-1", "sales-row-1-1", "sales-title--:2"]

@@ -1,7 +1,7 @@
 // Checks README.md's rule for choosing the prefixes of several tables on a page.
 
 import crosstab { Crosstab, Ids }
-import ./browser { read_table }
+import ./helpers { shown, sums_of_numbers }
 
 fn follow_the_rule(prefix: Str, other: Str) -> Bool {
   prefix != other and not has_reserved_part(prefix) and not has_reserved_part(other)
@@ -11,20 +11,19 @@ fn has_reserved_part(prefix: Str) -> Bool {
   prefix.split('-').any(word => word is "row" | "col" | "title")
 }
 
-const one_record: List<Int> = [1]
+const just_one: List<Int> = [1]
 
 fn ids_of(sheet: Crosstab<Int>, prefix: Str, ids: Ids = :named) -> List<Text> {
-  sums = sheet.tabulate(amount => amount, amounts => amounts.sum())
-  read_table(sums.html(prefix, sum => "{sum}", ids: ids).text()).ids()
+  shown(sums_of_numbers(sheet), prefix, ids).ids()
 }
 
 test "the rule forbids a pair of prefixes that share an id, and allows one that don't" {
-  var by_city = Crosstab(one_record)
+  var by_city = Crosstab(just_one)
   by_city.add_rows("Continent", _ => "Americas")
   by_city.add_rows("Country", _ => "COL")
   by_city.add_rows("City", _ => "Bogota", total: :last("Total"))
   ids = ids_of(by_city, "sales")
-  plain = Crosstab(one_record)
+  plain = Crosstab(just_one)
 
   expect ids_of(plain, "sales-row-americas").filter(id => ids.has(id))
     == ["sales-row-americas-col-total"]
@@ -36,7 +35,7 @@ test "the rule forbids a pair of prefixes that share an id, and allows one that 
 
 // The ids of both kinds for a title, a row and a column that all have this label.
 fn ids_with(prefix: Str, label: Str) -> List<Text> {
-  var sheet = Crosstab(one_record)
+  var sheet = Crosstab(just_one)
   sheet.add_rows(label, _ => Text(label))
   sheet.add_columns(_ => Text(label))
   ids_of(sheet, prefix, :positional) + ids_of(sheet, prefix, :named)

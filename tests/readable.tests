@@ -1,17 +1,9 @@
 // Checks that every heading has something to read, and that nothing else changes for it.
 
-import crosstab { Crosstab, Ids, Labeled, Table }
+import crosstab { Crosstab, Ids, Labeled }
 import ./browser { Grid, read_table }
-
-data Sale { city: Text, amount: Int }
-
-fn sums_of(sheet: Crosstab<Sale>) -> Table<Int> {
-  sheet.tabulate(sale => sale.amount, amounts => amounts.sum())
-}
-
-fn shown(sums: Table<Int>, ids: Ids = :positional) -> Grid {
-  read_table(sums.html("sales", sum => "{sum}", ids: ids).text())
-}
+import ./helpers { shown, sums_of_numbers }
+import ./sales { Sale, sums_of }
 
 // The text at each place below the column headings.
 fn body_of(grid: Grid) -> List<List<Text>> {
@@ -28,7 +20,7 @@ test "keys that differ only by a NUL look different, and keep it in the table's 
   var sheet = Crosstab(sales)
   sheet.add_rows("City", sale => sale.city)
   sums = sums_of(sheet)
-  expect body_of(shown(sums)) == [["\u{fffd}", "4"], ["Oslo", "1"], ["Oslo\u{fffd}", "2"]]
+  expect body_of(shown(sums, "sales")) == [["\u{fffd}", "4"], ["Oslo", "1"], ["Oslo\u{fffd}", "2"]]
   expect sums.rows == [["\x00"], ["Oslo"], ["Oslo\x00"]]
 }
 
@@ -39,7 +31,7 @@ test "a sale with no city doesn't sound like the figure for its whole region" {
   sheet.add_rows("City", sale => sale.city, total: :last("Subtotal"))
   sheet.add_columns(_ => 2026)
   sums = sums_of(sheet)
-  grid = shown(sums)
+  grid = shown(sums, "sales")
   expect body_of(grid)
     == [["North", "(blank)", "50"], ["North", "Oslo", "1200"], ["North", "Subtotal", "1250"]]
   expect grid.at(0, 2).text == "2026"
@@ -59,7 +51,7 @@ test "headings that read alike are still ordered and told apart by their keys" {
   var sheet = Crosstab(sales)
   sheet.add_columns(sale => sale.city)
   sums = sums_of(sheet)
-  grid = shown(sums)
+  grid = shown(sums, "sales")
   headings = grid.cells.filter(cell => cell.scope == "col")
   expect headings.map(cell => cell.text) == ["(blank)", "(blank)", "#1", "(blank)", "Oslo"]
   expect Set.of(headings.filter_map(cell => cell.id)).size == 5
@@ -77,7 +69,7 @@ test "a labeled key's blank label gets a stand-in, and other labels aren't trimm
   var sheet = Crosstab(sales)
   sheet.add_rows("Quarter", ((quarter, _)) => quarter)
   sheet.add_rows("City", ((_, sale)) => sale.city)
-  grid = shown(sheet.tabulate(((_, sale)) => sale.amount, amounts => amounts.sum()))
+  grid = shown(sheet.tabulate(((_, sale)) => sale.amount, amounts => amounts.sum()), "sales")
   expect body_of(grid)
     == [["Q1", "Oslo", "5"], ["(blank)", " Rome ", "7"], ["(blank)", "Oslo", "6"]]
   expect grid.at(2, 0).height == 2
@@ -88,7 +80,7 @@ test "a total with a blank label isn't taken for the missing value" {
   var sheet = Crosstab(sales)
   sheet.add_rows("", sale => sale.city, total: :last(""))
   sums = sums_of(sheet)
-  grid = shown(sums)
+  grid = shown(sums, "sales")
   expect not grid.at(0, 0).is_heading and grid.at(0, 0).text == ""
   expect body_of(grid) == [["(blank)", "3"], ["Oslo", "4"], ["Total", "7"]]
   expect grid.cells.filter(cell => cell.is_total) == [grid.at(3, 0), grid.at(3, 1)]
@@ -102,7 +94,7 @@ fn with_every_label(label: Str) -> Grid {
   sheet.add_rows("Parity", number => Labeled { key: number % 2, label }, total: :first(label))
   sheet.add_columns(_ => Text(label), total: :last(label))
   sheet.add_columns(number => Labeled { key: number, label })
-  shown(sheet.tabulate(number => number, all => all.sum()))
+  shown(sums_of_numbers(sheet), "sales")
 }
 
 test "a stand-in changes only a heading's text, and is in each piece of a long heading" {
@@ -127,9 +119,9 @@ test "an invisible label gets a stand-in, and stays as given in its id and the t
   var sheet = Crosstab(sales)
   sheet.add_rows("City", sale => sale.city, total: :last("\u{200f}"))
   sums = sums_of(sheet)
-  expect body_of(shown(sums, each(Ids.all)))
+  expect body_of(shown(sums, "sales", each(Ids.all)))
     == [["(blank)", "1"], ["(blank)", "2"], ["(blank)", "4"], ["(blank)", "8"], ["Total", "15"]]
-  expect shown(sums, :named).ids()[2..] == [
+  expect shown(sums, "sales", :named).ids()[2..] == [
     "sales-row-%C2%AD",
     "sales-row-%E2%80%8E",
     "sales-row-%E2%81%A8-%E2%81%A9",

@@ -1,11 +1,20 @@
-// The records and measures that the tests of measures and of shares have in common.
+// The records, sheets and measures that the worked examples have in common.
 
 import crosstab { Crosstab, Measures, Table, Total }
-import ./browser { Grid, read_table }
+import ./browser { Grid }
+import ./helpers { shown }
 
 pub type Usd = Decimal(2)
 
-pub data Sale { region: Text, city: Text, year: Int, amount: Int }
+// A test gives only the fields that matter to it.
+pub data Sale {
+  region: Text = "North",
+  city: Text = "Oslo",
+  customer: Text = "Acme",
+  year: Int = 2025,
+  quarter: Int = 1,
+  amount: Int = 1,
+}
 
 pub const five_sales: List<Sale> = [
   Sale { region: "North", city: "Bergen", year: 2026, amount: 300 },
@@ -22,6 +31,31 @@ pub fn by_region_and_year(regions: Total = :omitted, years: Total = :omitted) ->
   sheet
 }
 
+pub data Totals { regions: Total, cities: Total, years: Total }
+
+pub const every_total = Totals {
+  regions: :last("All regions"),
+  cities: :last("Subtotal"),
+  years: :last("All years"),
+}
+
+pub fn by_city_and_year(records: [Sale], totals: Totals) -> Crosstab<Sale> {
+  var sheet = Crosstab(records)
+  sheet.add_rows("Region", sale => sale.region, totals.regions)
+  sheet.add_rows("City", sale => sale.city, totals.cities)
+  sheet.add_columns(sale => sale.year, totals.years)
+  sheet
+}
+
+pub fn sums_of(sheet: Crosstab<Sale>) -> Table<Int> {
+  sheet.tabulate(sale => sale.amount, amounts => amounts.sum())
+}
+
+// The sheet's sums as a browser would read them.
+pub fn with_named_ids(sheet: Crosstab<Sale>, prefix: Str = "sales") -> Grid {
+  shown(sums_of(sheet), prefix, :named)
+}
+
 pub fn mean_of(amounts: [Int]) -> Usd { Usd(amounts.sum()).div(amounts.size, :half_up) }
 
 pub fn add_revenue(edit measures: Measures<Sale>, name: Str = "Revenue") {
@@ -35,5 +69,3 @@ pub fn add_count(edit measures: Measures<Sale>, name: Str = "Sales") {
 pub fn add_mean(edit measures: Measures<Sale>, name: Str = "Mean") {
   measures.add(name, sale => sale.amount, mean_of, mean => "{mean}")
 }
-
-pub fn shown(texts: Table<Text>) -> Grid { read_table(texts.html("t", text => text).text()) }

@@ -1,7 +1,8 @@
 // Measures that are compared with a base.
 
 import crosstab { Base, Crosstab, Names, Table, decimal_percent, percent }
-import ./sales { Sale, Usd, by_region_and_year, five_sales, mean_of, shown }
+import ./helpers { Refused, shown }
+import ./sales { Sale, Usd, by_region_and_year, five_sales, mean_of }
 
 fn shares_of(sheet: Crosstab<Sale>, bases: [Base], names: Names = :across) -> Table<Text> {
   var measures = sheet.measures()
@@ -120,8 +121,6 @@ test bases_combined {
   :parent_row    => 3
   :parent_column => 3
 }
-
-data Refused {}
 
 test "a failure to combine a base, or to format one, is passed on and adds no measure" {
   sheet = by_region_and_year()

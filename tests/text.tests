@@ -15,13 +15,13 @@ fn with_text_everywhere(text: Str, ids: Ids = :positional) -> Grid {
 
 fn check_reads_back(text: Str) {
   grid = with_text_everywhere(text)
-  shown = text.split(0).list().join("\u{fffd}")
-  expect grid.caption == if text.is_empty() { none } else { some(shown) }
-  expect grid.cells[0].text == if is_invisible(text) { "" } else { shown }
-  key: Text = if is_invisible(text) { "(blank)" } else { shown }
-  total: Text = if is_invisible(text) { "Total" } else { shown }
+  written = text.split(0).list().join("\u{fffd}")
+  expect grid.caption == if text.is_empty() { none } else { some(written) }
+  expect grid.cells[0].text == if is_invisible(text) { "" } else { written }
+  key: Text = if is_invisible(text) { "(blank)" } else { written }
+  total: Text = if is_invisible(text) { "Total" } else { written }
   expect grid.cells[1..].map(cell => cell.text)
-    == [key, total, total, shown, shown, key, shown, shown]
+    == [key, total, total, written, written, key, written, written]
   expect grid.at(2, 1).headers.map(id => some(id)) == [grid.at(2, 0).id, grid.at(0, 1).id]
 
   named = with_text_everywhere(text, :named)

@@ -3,8 +3,7 @@
 import crosstab { Crosstab }
 import time
 import ./browser { read_table }
-
-type Usd = Decimal(2)
+import ./sales { Usd }
 
 test "dates and decimals are ordered by value, and shown as they print" {
   prices: List<(Int, Usd)> = [(10, 10.00), (9, 9.50), (10, -0.25), (9, 9.5)]
