@@ -164,7 +164,7 @@ test "each piece of a total's heading has its own named id" {
   expect grid == with_measures(sheet, 1001, :across).with_ids(grid.ids())
 }
 
-test "every piece of a total's heading is numbered before any of a key with its name" {
+test "every piece of a total's heading is numbered before any of a key with its stem" {
   var sheet = Crosstab(just_seven)
   sheet.add_columns(_ => "all", total: :last("all"))
   expect with_measures(sheet, 1001, :across, :named).ids()[..4]

@@ -1,9 +1,61 @@
-// Checks that a link to a named id leads where its author meant it to.
+// Which heading a link leads to, where several named ids have the same stem. Examples of how a stem
+// is spelled go in named.tests, and those of a long heading's pieces in limits.tests.
 
 import crosstab { Crosstab, Order, Total }
 import ./browser { Grid }
 import ./helpers { shown }
-import ./sales { Sale, add_revenue, with_named_ids }
+import ./sales {
+  Sale, add_count, add_revenue, by_city_and_year, every_total, five_sales, ids_of_cities, sales_in,
+  with_named_ids,
+}
+
+test "a total, or else the first heading with a stem, keeps it, and the rest are numbered" {
+  expect ids_of_cities(["New York", "Oslo", "new-york", "NEW YORK"])
+    == ["t-row-new-york", "t-row-oslo", "t-row-new-york:2", "t-row-new-york:3"]
+  expect ids_of_cities(["All"], :last("All")) == ["t-row-all:2", "t-row-all"]
+}
+
+test "a link moves if a heading with the same stem is removed, or if their order changes" {
+  records = sales_in(["OSLO", "Oslo", "OSLO"])
+  for (start, end, id) in [(0, 2, "t-row-oslo:2"), (1, 2, "t-row-oslo"), (1, 3, "t-row-oslo")] {
+    var sheet = Crosstab(records[start..end])
+    sheet.add_rows("", sale => sale.city, order: :as_found)
+    expect with_named_ids(sheet, prefix: "t").cell_with("Oslo").id == id
+  }
+}
+
+test "a numbered repeat never takes another heading's stem" {
+  expect ids_of_cities(["Oslo", "OSLO", "Oslo 2", "Oslo:2"])
+    == ["t-row-oslo", "t-row-oslo:2", "t-row-oslo-2", "t-row-oslo%3A2"]
+}
+
+test "headings on different levels can share a stem, and a parent's number isn't passed on" {
+  records: List<Sale> = [
+    Sale { region: "North", city: "East", year: 2025, amount: 1 },
+    Sale { region: "North East", city: "Hull", year: 2025, amount: 2 },
+  ]
+
+  expect with_named_ids(by_city_and_year(records, every_total)).cells
+      .filter(cell => cell.column == 2)[1..4]
+      .map(cell => cell.headers)
+    == [
+      ["sales-row-north", "sales-row-north-east", "sales-col-2025"],
+      ["sales-row-north", "sales-row-north-subtotal", "sales-col-2025"],
+      ["sales-row-north-east:2", "sales-row-north-east-hull", "sales-col-2025"],
+    ]
+}
+
+test "equal titles and measures are numbered, and a blank title doesn't count" {
+  var sheet = Crosstab(five_sales)
+  for title in [" ", "-"] { sheet.add_rows(title, _ => 1) }
+  var measures = sheet.measures()
+  add_revenue(edit measures, "Sales")
+  add_count(edit measures, "Sales")
+  grid = shown(measures.tabulate(:down("-")), "sales", :named)
+  expect grid.cells[..3].map(cell => cell.id) == [none, "sales-title--", "sales-title--:2"]
+  expect grid.ids().last_items(2) == ["sales-row-1-1-sales", "sales-row-1-1-sales:2"]
+  expect grid.at(2, 2).headers == ["sales-row-1", "sales-row-1-1", "sales-title--:2"]
+}
 
 fn by_customer(sales: [Sale], total: Total) -> Grid {
   var sheet = Crosstab(sales)
@@ -66,7 +118,7 @@ test "a heading on an outer level doesn't take a subtotal's id" {
     ]
 }
 
-// There are few labels, and some are made of others, so that headings often share a name.
+// There are few labels, and some are made of others, so that headings often share a stem.
 table Label | text: Str {
   lower     | "a"
   upper     | "A"

@@ -1,12 +1,12 @@
-// Ids that are made from labels, so that a page can link to a heading.
+// How a named id is spelled from a heading's labels. Examples of headings that would share an id go
+// in links.tests.
 
-import crosstab { Crosstab, Labeled, Total }
+import crosstab { Crosstab, Labeled }
 import ./helpers { shown }
 import ./sales {
-  Sale, add_count, add_revenue, by_city_and_year, every_total, five_sales, sums_of, with_named_ids,
+  Sale, add_count, add_revenue, by_city_and_year, every_total, five_sales, ids_of_cities, sales_in,
+  sums_of, with_named_ids,
 }
-
-fn sales_in(cities: [Str]) -> List<Sale> { cities.map(city => Sale { city }) }
 
 const thirteen_ids: List<Text> = [
   "sales-title-region",
@@ -91,14 +91,6 @@ test "a prefix is written as ever, and a label is encoded like one after its cas
   ]
 }
 
-// The ids of these cities' rows, which are in the order given.
-fn ids_of_cities(cities: [Str], total: Total = :omitted) -> List<Text> {
-  records = sales_in(cities)
-  var sheet = Crosstab(records)
-  sheet.add_rows("", sale => sale.city, total, :as_found)
-  with_named_ids(sheet, prefix: "t").ids()[1..]
-}
-
 test "a label goes into an id untrimmed, and not as its stand-in" {
   expect ids_of_cities(["", " ", "(blank)", "\t\u{a0}", " A  b ", "\x00", "\u{fffd}", "1.5_~%2F"])
     == [
@@ -113,52 +105,4 @@ test "a label goes into an id untrimmed, and not as its stand-in" {
     ]
 
   expect ids_of_cities(["Total"], :first("")) == ["t-row-", "t-row-total"]
-}
-
-test "a total, or else the first heading with a name, keeps it, and the rest are numbered" {
-  expect ids_of_cities(["New York", "Oslo", "new-york", "NEW YORK"])
-    == ["t-row-new-york", "t-row-oslo", "t-row-new-york:2", "t-row-new-york:3"]
-  expect ids_of_cities(["All"], :last("All")) == ["t-row-all:2", "t-row-all"]
-}
-
-test "a link moves if a heading with the same name is removed, or if their order changes" {
-  records = sales_in(["OSLO", "Oslo", "OSLO"])
-  for (start, end, id) in [(0, 2, "t-row-oslo:2"), (1, 2, "t-row-oslo"), (1, 3, "t-row-oslo")] {
-    var sheet = Crosstab(records[start..end])
-    sheet.add_rows("", sale => sale.city, order: :as_found)
-    expect with_named_ids(sheet, prefix: "t").cell_with("Oslo").id == id
-  }
-}
-
-test "a numbered repeat never takes another heading's name" {
-  expect ids_of_cities(["Oslo", "OSLO", "Oslo 2", "Oslo:2"])
-    == ["t-row-oslo", "t-row-oslo:2", "t-row-oslo-2", "t-row-oslo%3A2"]
-}
-
-test "headings on different levels can share a name, and a parent's number isn't passed on" {
-  records: List<Sale> = [
-    Sale { region: "North", city: "East", year: 2025, amount: 1 },
-    Sale { region: "North East", city: "Hull", year: 2025, amount: 2 },
-  ]
-
-  expect with_named_ids(by_city_and_year(records, every_total)).cells
-      .filter(cell => cell.column == 2)[1..4]
-      .map(cell => cell.headers)
-    == [
-      ["sales-row-north", "sales-row-north-east", "sales-col-2025"],
-      ["sales-row-north", "sales-row-north-subtotal", "sales-col-2025"],
-      ["sales-row-north-east:2", "sales-row-north-east-hull", "sales-col-2025"],
-    ]
-}
-
-test "equal titles and measures are numbered, and a blank title doesn't count" {
-  var sheet = Crosstab(five_sales)
-  for title in [" ", "-"] { sheet.add_rows(title, _ => 1) }
-  var measures = sheet.measures()
-  add_revenue(edit measures, "Sales")
-  add_count(edit measures, "Sales")
-  grid = shown(measures.tabulate(:down("-")), "sales", :named)
-  expect grid.cells[..3].map(cell => cell.id) == [none, "sales-title--", "sales-title--:2"]
-  expect grid.ids().last_items(2) == ["sales-row-1-1-sales", "sales-row-1-1-sales:2"]
-  expect grid.at(2, 2).headers == ["sales-row-1", "sales-row-1-1", "sales-title--:2"]
 }

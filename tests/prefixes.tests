@@ -61,9 +61,9 @@ const pieces: List<Text> = [
 ]
 
 test "prefixes that follow the rule share no id, even if they begin alike" {
-  stem = each("", "a")
-  prefix = "{stem}{each("", "-", " row")}"
-  other = "{stem}{each(pieces)}{each(pieces)}"
+  common = each("", "a")
+  prefix = "{common}{each("", "-", " row")}"
+  other = "{common}{each(pieces)}{each(pieces)}"
   if follow_the_rule(prefix, other) {
     expect not can_imitate(prefix, other) and not can_imitate(other, prefix)
   }
@@ -73,12 +73,12 @@ test "prefixes that follow the rule share no id, even if they begin alike" {
 type Short = Text where it.size <= 40
 
 test "any two prefixes that follow the rule share no id" (
-  stem: Short,
+  common: Short,
   end: Short,
   other_end: Short,
 ) {
-  if follow_the_rule(stem + end, stem + other_end) {
-    expect not can_imitate(stem + end, stem + other_end)
+  if follow_the_rule(common + end, common + other_end) {
+    expect not can_imitate(common + end, common + other_end)
   }
 }
 

@@ -24,6 +24,8 @@ pub const five_sales: List<Sale> = [
   Sale { region: "South", city: "Rome", year: 2026, amount: 500 },
 ]
 
+pub fn sales_in(cities: [Str]) -> List<Sale> { cities.map(city => Sale { city }) }
+
 pub fn by_region_and_year(regions: Total = :omitted, years: Total = :omitted) -> Crosstab<Sale> {
   var sheet = Crosstab(five_sales)
   sheet.add_rows("Region", sale => sale.region, regions)
@@ -54,6 +56,14 @@ pub fn sums_of(sheet: Crosstab<Sale>) -> Table<Int> {
 // The sheet's sums as a browser would read them.
 pub fn with_named_ids(sheet: Crosstab<Sale>, prefix: Str = "sales") -> Grid {
   shown(sums_of(sheet), prefix, :named)
+}
+
+// The named ids of these cities' rows, which are in the order given.
+pub fn ids_of_cities(cities: [Str], total: Total = :omitted) -> List<Text> {
+  records = sales_in(cities)
+  var sheet = Crosstab(records)
+  sheet.add_rows("", sale => sale.city, total, :as_found)
+  with_named_ids(sheet, prefix: "t").ids()[1..]
 }
 
 pub fn mean_of(amounts: [Int]) -> Usd { Usd(amounts.sum()).div(amounts.size, :half_up) }
