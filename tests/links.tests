@@ -3,7 +3,7 @@
 
 import crosstab { Crosstab, Order, Total }
 import ./browser { Grid }
-import ./helpers { shown }
+import ./helpers { Place, shown, total_at }
 import ./sales {
   Sale, add_count, add_revenue, by_city_and_year, every_total, five_sales, ids_of_cities, sales_in,
   with_named_ids,
@@ -119,37 +119,34 @@ test "a heading on an outer level doesn't take a subtotal's id" {
 }
 
 // There are few labels, and some are made of others, so that headings often share a stem.
-table Label | text: Str {
-  lower     | "a"
-  upper     | "A"
-  twice     | "a a"
-  thrice    | "a-a-a"
-  empty     | ""
+table AlikeLabel | text: Str {
+  lower          | "a"
+  upper          | "A"
+  twice          | "a a"
+  thrice         | "a-a-a"
+  empty          | ""
 }
 
-data Choice { order: Order, total: Label?, is_total_first: Bool }
+data AlikeLevel { order: Order, total: Place, total_label: AlikeLabel }
 
-type Side = List<Choice> where it.size <= 3
-type MeasureNames = List<Label> where it.size <= 2
+type AlikeLevels = List<AlikeLevel> where it.size <= 3
+type AlikeNames = List<AlikeLabel> where it.size <= 2
 
 // With no measures, it's a plain table.
-data Shape { down: Side, across: Side, measures: MeasureNames, are_names_down: Bool }
-
-fn total_of(choice: Choice) -> Total {
-  label = choice.total else return :omitted
-  if choice.is_total_first { :first(label.text) } else { :last(label.text) }
-}
+data Shape { down: AlikeLevels, across: AlikeLevels, measures: AlikeNames, are_names_down: Bool }
 
 // The ids of the totals and of the names under them, in the markup's order. A record has a key for
 // each level.
-fn ids_of_totals(records: [[Label; 3]], shape: Shape) -> List<Text> {
+fn ids_of_totals(records: [[AlikeLabel; 3]], shape: Shape) -> List<Text> {
   var sheet = Crosstab(records)
-  for level, choice in shape.down {
-    sheet.add_rows("", keys => Text(keys[level].text), total_of(choice), choice.order)
+  for at, level in shape.down {
+    total = total_at(level.total, level.total_label.text)
+    sheet.add_rows("", keys => Text(keys[at].text), total, level.order)
   }
 
-  for level, choice in shape.across {
-    sheet.add_columns(keys => Text(keys[level].text), total_of(choice), choice.order)
+  for at, level in shape.across {
+    total = total_at(level.total, level.total_label.text)
+    sheet.add_columns(keys => Text(keys[at].text), total, level.order)
   }
 
   var measures = sheet.measures()
@@ -164,7 +161,7 @@ fn ids_of_totals(records: [[Label; 3]], shape: Shape) -> List<Text> {
   grid.cells.filter(cell => cell.is_total).filter_map(cell => cell.id)
 }
 
-test "only another total can take a total's id" (records: List<[Label; 3]>, shape: Shape) {
+test "only another total can take a total's id" (records: List<[AlikeLabel; 3]>, shape: Shape) {
   var before = List<Text>()
   for count in 0..=records.size {
     after = ids_of_totals(records[..count], shape)

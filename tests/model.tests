@@ -1,14 +1,13 @@
 // Compares the markup, as a browser would read it, with a slow model that's written from the spec.
 
-import crosstab { Base, Crosstab, Order, Table }
+import crosstab { Base, Crosstab, Order, Table, Total }
 import ./browser { Cell, Grid }
-import ./helpers { shown }
+import ./helpers { Place, shown, total_at }
 
 // There are few keys, so that records often share them.
 type Digit = Int where 0 <= it <= 2
-type Place = omitted | first | last
 
-data Choice {
+data LevelChoice {
   field: Digit,
   order: Order,
   total: Place,
@@ -16,7 +15,7 @@ data Choice {
   wording: Wording = :digits,
 }
 
-type Side = List<Choice> where it.size <= 3
+type LevelChoices = List<LevelChoice> where it.size <= 3
 data Record { number: Int, keys: [Digit; 3] }
 
 table Title    | text: Str    | is_heading: Bool {
@@ -41,17 +40,17 @@ table Wording | labels: [Str; 4]                     | read_as: [Str; 4] {
 }
 
 // A measure is named by one of a wording's labels for keys.
-data Measure { wording: Wording = :digits, name: Digit = 0, base: Base? = none }
+data MeasureChoice { wording: Wording = :digits, name: Digit = 0, base: Base? = none }
 
-type Measures = List<Measure> where it.size <= 5
+type MeasureChoices = List<MeasureChoice> where it.size <= 5
 
 // With no measures, it's a plain table. The names go down the side if they have a title.
-data Content { measures: Measures = [], title: Title? = none }
+data Measuring { measures: MeasureChoices = [], title: Title? = none }
 
 // A total has no key. A name's key is its measure's position.
 data Heading { key: Int?, label: Text, text: Text }
 
-fn heading_of(choice: Choice, key: Int?) -> Heading {
+fn heading_of(choice: LevelChoice, key: Int?) -> Heading {
   at = key else 3
   Heading { key, label: choice.wording.labels[at], text: choice.wording.read_as[at] }
 }
@@ -64,7 +63,7 @@ data Leaf { path: List<Heading>, numbers: List<Int>, parent: List<Int>, measure:
 fn leaves(
   all: [Record],
   records: [Record],
-  side: [Choice],
+  side: [LevelChoice],
   path: [Heading],
   parent: [Int],
 ) -> List<Leaf> {
@@ -97,7 +96,7 @@ fn leaves(
 
 // Each leaf becomes one for each measure on its side. A side with no levels and no measures has one
 // heading.
-fn model(records: [Record], side: [Choice], measures: [Measure]) -> List<Leaf> {
+fn model(records: [Record], side: [LevelChoice], measures: [MeasureChoice]) -> List<Leaf> {
   numbers = records.map(record => record.number)
   if measures.is_empty() {
     only = Heading { key: 0, label: "Total", text: "Total" }
@@ -111,7 +110,7 @@ fn model(records: [Record], side: [Choice], measures: [Measure]) -> List<Leaf> {
   })
 }
 
-fn name_of(measure: Measure, at: Int) -> Heading {
+fn name_of(measure: MeasureChoice, at: Int) -> Heading {
   Heading {
     key: at,
     label: measure.wording.labels[measure.name],
@@ -119,21 +118,20 @@ fn name_of(measure: Measure, at: Int) -> Heading {
   }
 }
 
-fn total_of(choice: Choice) -> crosstab.Total {
-  match choice.total {
-    :omitted => :omitted
-    :first => :first(choice.wording.labels[3])
-    :last => :last(choice.wording.labels[3])
-  }
-}
+fn total_of(choice: LevelChoice) -> Total { total_at(choice.total, choice.wording.labels[3]) }
 
-fn key_of(choice: Choice, record: Record) -> Text {
+fn key_of(choice: LevelChoice, record: Record) -> Text {
   choice.wording.labels[record.keys[choice.field]]
 }
 
 // Each figure lists the records that it was combined from, after its measure's position. So does
 // each base.
-fn tabulated(records: [Record], down: [Choice], across: [Choice], content: Content) -> Table<Text> {
+fn tabulated(
+  records: [Record],
+  down: [LevelChoice],
+  across: [LevelChoice],
+  measuring: Measuring,
+) -> Table<Text> {
   var sheet = Crosstab(records)
   for choice in down {
     sheet.add_rows(
@@ -148,12 +146,12 @@ fn tabulated(records: [Record], down: [Choice], across: [Choice], content: Conte
     sheet.add_columns(record => key_of(choice, record), total_of(choice), choice.order)
   }
 
-  if content.measures.is_empty() {
+  if measuring.measures.is_empty() {
     return sheet.tabulate(record => record.number, numbers => "{numbers}")
   }
 
   var measures = sheet.measures()
-  for at, measure in content.measures {
+  for at, measure in measuring.measures {
     name = name_of(measure, at).label
     if measure.base is some(base) {
       measures.add_with_base(
@@ -173,10 +171,10 @@ fn tabulated(records: [Record], down: [Choice], across: [Choice], content: Conte
     }
   }
 
-  measures.tabulate(if content.title is some(title) { :down(title.text) } else { :across })
+  measures.tabulate(if measuring.title is some(title) { :down(title.text) } else { :across })
 }
 
-fn figure_of(row: Leaf, column: Leaf, all: [Record], measures: [Measure]) -> Text? {
+fn figure_of(row: Leaf, column: Leaf, all: [Record], measures: [MeasureChoice]) -> Text? {
   numbers = row.numbers.filter(number => column.numbers.has(number))
   if numbers.is_empty() { return none }
   at = row.measure else column.measure else return "{numbers}"
@@ -259,47 +257,47 @@ fn spelled(label: Str) -> Text {
   text
 }
 
-// The name of each heading, by the row and the column where it begins.
-type Names = Map<(Int, Int), Text>
+// The stem of each heading, by the row and the column where it begins.
+type Stems = Map<(Int, Int), Text>
 
-fn add_names(edit names: Names, side: Str, lines: [Leaf], headings: [List<Cell>]) {
+fn add_stems(edit stems: Stems, side: Str, lines: [Leaf], headings: [List<Cell>]) {
   for at, line in lines {
-    var name = "t-{side}"
+    var stem = "t-{side}"
     for level, cell in headings[at] {
-      name.add("-{spelled(line.path[level].label)}")
-      names[(cell.row, cell.column)] = name
+      stem.add("-{spelled(line.path[level].label)}")
+      stems[(cell.row, cell.column)] = stem
     }
   }
 }
 
-// The named ids, in the markup's order. Of those with one name, the totals are numbered first.
-fn named_ids(grid: Grid, names: Names) -> List<Text> {
+// The named ids, in the markup's order. Of those with one stem, the totals are numbered first.
+fn named_ids(grid: Grid, stems: Stems) -> List<Text> {
   headings = grid.cells.filter(cell => cell.is_heading)
-  all = headings.map(cell => (names[(cell.row, cell.column)], cell.is_total))
+  all = headings.map(cell => (stems[(cell.row, cell.column)], cell.is_total))
   List.filled_by(all.size, at => {
-    (name, is_total) = all[at]
-    totals_ahead = if is_total { 0 } else { all.count(other => other == (name, true)) }
+    (stem, is_total) = all[at]
+    totals_ahead = if is_total { 0 } else { all.count(other => other == (stem, true)) }
     ahead = totals_ahead + all[..at].count(other => other == all[at])
-    if ahead == 0 { name } else { "{name}:{ahead + 1}" }
+    if ahead == 0 { stem } else { "{stem}:{ahead + 1}" }
   })
 }
 
 fn check_table(
   keys: [[Digit; 3]],
-  down: [Choice],
-  across: [Choice],
-  content: Content = Content {},
+  down: [LevelChoice],
+  across: [LevelChoice],
+  measuring: Measuring = Measuring {},
 ) {
   records = List.filled_by(keys.size, number => Record { number, keys: keys[number] })
-  rows = model(records, down, if content.title is none { [] } else { content.measures })
-  columns = model(records, across, if content.title is none { content.measures } else { [] })
+  rows = model(records, down, if measuring.title is none { [] } else { measuring.measures })
+  columns = model(records, across, if measuring.title is none { measuring.measures } else { [] })
   var titles = down.map(choice => choice.title)
-  if content.title is some(title) and not content.measures.is_empty() { titles.push(title) }
+  if measuring.title is some(title) and not measuring.measures.is_empty() { titles.push(title) }
   if titles.is_empty() { titles.push(:empty) }
 
-  figures = tabulated(records, down, across, content)
+  figures = tabulated(records, down, across, measuring)
   expect figures.figures
-    == rows.map(row => columns.map(column => figure_of(row, column, records, content.measures)))
+    == rows.map(row => columns.map(column => figure_of(row, column, records, measuring.measures)))
   expect figures.rows == rows.map(row => row.path.map(heading => heading.label))
   expect figures.columns == columns.map(column => column.path.map(heading => heading.label))
 
@@ -319,7 +317,7 @@ fn check_table(
   for y, row in rows {
     for x, column in columns {
       cell = grid.at(top + y, left + x)
-      expect cell.text == (figure_of(row, column, records, content.measures) else "")
+      expect cell.text == (figure_of(row, column, records, measuring.measures) else "")
       expect not cell.is_heading and cell.width == 1 and cell.height == 1
       expect cell.is_total == (row.path + column.path).any(heading => heading.key is none)
       expect cell.names(beside[y] + above[x])
@@ -327,41 +325,45 @@ fn check_table(
   }
 
   // With named ids, nothing else is different.
-  var names: Names = Map()
-  for x, title in titles { names[(0, x)] = "t-title-{spelled(title.text)}" }
-  add_names(edit names, "row", rows, beside)
-  add_names(edit names, "col", columns, above)
-  expect shown(figures, ids: :named) == grid.with_ids(named_ids(grid, names))
+  var stems: Stems = Map()
+  for x, title in titles { stems[(0, x)] = "t-title-{spelled(title.text)}" }
+  add_stems(edit stems, "row", rows, beside)
+  add_stems(edit stems, "col", columns, above)
+  expect shown(figures, ids: :named) == grid.with_ids(named_ids(grid, stems))
 }
 
-test "any table agrees with the model" (keys: List<[Digit; 3]>, down: Side, across: Side) {
+test "any table agrees with the model" (
+  keys: List<[Digit; 3]>,
+  down: LevelChoices,
+  across: LevelChoices,
+) {
   check_table(keys, down, across)
 }
 
 test "a deep table agrees with the model, wherever its totals are" {
   keys: List<[Digit; 3]> = [[2, 0, 1], [0, 0, 1], [0, 0, 0], [0, 1, 1], [2, 1, 2], [0, 0, 1]]
-  side: List<Choice> = [
-    Choice { field: 0, order: :ascending, total: each(Place.all) },
-    Choice { field: 1, order: :descending, total: each(Place.all) },
-    Choice { field: 2, order: :as_found, total: each(Place.all) },
+  side: List<LevelChoice> = [
+    LevelChoice { field: 0, order: :ascending, total: each(Place.all) },
+    LevelChoice { field: 1, order: :descending, total: each(Place.all) },
+    LevelChoice { field: 2, order: :as_found, total: each(Place.all) },
   ]
 
   check_table(keys, side, side.reversed())
 }
 
 test "a title is a heading, and its level's headings name it, unless it's blank" {
-  side: List<Choice> = [
-    Choice { field: 0, order: :ascending, total: :last, title: each(Title.all) },
-    Choice { field: 1, order: :ascending, total: :first, title: each(Title.all) },
+  side: List<LevelChoice> = [
+    LevelChoice { field: 0, order: :ascending, total: :last, title: each(Title.all) },
+    LevelChoice { field: 1, order: :ascending, total: :first, title: each(Title.all) },
   ]
 
   check_table([[0, 0, 0], [0, 1, 0], [1, 1, 0]], side, side)
 }
 
 test "blank labels and NULs agree with the model, on outer and inner levels of both sides" {
-  side: List<Choice> = [
-    Choice { field: 0, order: :ascending, total: :last, wording: each(Wording.all) },
-    Choice { field: 1, order: :descending, total: :first, wording: each(Wording.all) },
+  side: List<LevelChoice> = [
+    LevelChoice { field: 0, order: :ascending, total: :last, wording: each(Wording.all) },
+    LevelChoice { field: 1, order: :descending, total: :first, wording: each(Wording.all) },
   ]
 
   check_table([[0, 0, 0], [0, 1, 0], [1, 1, 0], [1, 2, 0], [2, 0, 0]], side, side)
@@ -369,47 +371,47 @@ test "blank labels and NULs agree with the model, on outer and inner levels of b
 
 test "any table of measures agrees with the model" (
   keys: List<[Digit; 3]>,
-  down: Side,
-  across: Side,
-  content: Content,
+  down: LevelChoices,
+  across: LevelChoices,
+  measuring: Measuring,
 ) {
-  check_table(keys, down, across, content)
+  check_table(keys, down, across, measuring)
 }
 
 test "measures agree with the model on either side, however many levels it has" {
-  side: List<Choice> = [
-    Choice { field: 0, order: :ascending, total: each(Place.all), wording: :missing },
-    Choice { field: 1, order: :descending, total: each(Place.all) },
+  side: List<LevelChoice> = [
+    LevelChoice { field: 0, order: :ascending, total: each(Place.all), wording: :missing },
+    LevelChoice { field: 1, order: :descending, total: each(Place.all) },
   ]
 
-  content = Content {
+  measuring = Measuring {
     measures: [
-      Measure { wording: :missing },
-      Measure { wording: :nuls },
-      Measure { wording: :nuls },
+      MeasureChoice { wording: :missing },
+      MeasureChoice { wording: :nuls },
+      MeasureChoice { wording: :nuls },
     ],
     title: each(none, some(Title.region), some(Title.spaces)),
   }
 
   depth = each(0..=2)
-  check_table([[0, 0, 0], [0, 1, 0], [1, 1, 0]], side[..depth], side[..depth], content)
+  check_table([[0, 0, 0], [0, 1, 0], [1, 1, 0]], side[..depth], side[..depth], measuring)
 }
 
 test "every base agrees with the model, whichever totals are shown and wherever the names are" {
   keys: List<[Digit; 3]> = [[2, 0, 1], [0, 0, 1], [0, 0, 0], [0, 1, 1], [2, 1, 2], [0, 0, 1]]
-  side: List<Choice> = [
-    Choice { field: 0, order: :ascending, total: each(Place.omitted, Place.last) },
-    Choice { field: 1, order: :descending, total: each(Place.omitted, Place.first) },
-    Choice { field: 2, order: :as_found, total: each(Place.omitted, Place.last) },
+  side: List<LevelChoice> = [
+    LevelChoice { field: 0, order: :ascending, total: each(Place.omitted, Place.last) },
+    LevelChoice { field: 1, order: :descending, total: each(Place.omitted, Place.first) },
+    LevelChoice { field: 2, order: :as_found, total: each(Place.omitted, Place.last) },
   ]
 
   bases: List<Base> = [:row, :column, :all, :parent_row, :parent_column]
-  content = Content {
-    measures: bases.map(base => Measure { base }),
+  measuring = Measuring {
+    measures: bases.map(base => MeasureChoice { base }),
     title: each(none, some(Title.region)),
   }
 
-  check_table(keys, side[..each(0, 3)], side.reversed()[..each(0, 2)], content)
+  check_table(keys, side[..each(0, 3)], side.reversed()[..each(0, 2)], measuring)
 }
 
 test "any label is spelled in a named id as the model spells it" (prefix: Text, label: Text) {
