@@ -96,7 +96,7 @@ fn leaves(
 
 // Each leaf becomes one for each measure on its side. A side with no levels and no measures has one
 // heading.
-fn model(records: [Record], side: [LevelChoice], measures: [MeasureChoice]) -> List<Leaf> {
+fn leaves_of_side(records: [Record], side: [LevelChoice], measures: [MeasureChoice]) -> List<Leaf> {
   numbers = records.map(record => record.number)
   if measures.is_empty() {
     only = Heading { key: 0, label: "Total", text: "Total" }
@@ -116,6 +116,47 @@ fn name_of(measure: MeasureChoice, at: Int) -> Heading {
     label: measure.wording.labels[measure.name],
     text: measure.wording.read_as[measure.name],
   }
+}
+
+fn figure_of(row: Leaf, column: Leaf, all: [Record], measures: [MeasureChoice]) -> Text? {
+  numbers = row.numbers.filter(number => column.numbers.has(number))
+  if numbers.is_empty() { return none }
+  at = row.measure else column.measure else return "{numbers}"
+  base = measures[at].base else return "{at}: {numbers}"
+  whole: List<Int> = match base {
+    :row => row.numbers
+    :column => column.numbers
+    :all => all.map(record => record.number)
+    :parent_row => column.numbers.filter(number => row.parent.has(number))
+    :parent_column => row.numbers.filter(number => column.parent.has(number))
+  }
+
+  "{at}: {numbers} of {whole}"
+}
+
+// What a table should have. `figures[row][column]` is none where there are no records.
+data Model {
+  titles: List<Title>,
+  rows: List<Leaf>,
+  columns: List<Leaf>,
+  figures: List<List<Text?>>,
+}
+
+fn model_of(
+  records: [Record],
+  down: [LevelChoice],
+  across: [LevelChoice],
+  measuring: Measuring,
+) -> Model {
+  measures = measuring.measures
+  rows = leaves_of_side(records, down, if measuring.title is none { [] } else { measures })
+  columns = leaves_of_side(records, across, if measuring.title is none { measures } else { [] })
+  figures = rows.map(row => columns.map(column => figure_of(row, column, records, measures)))
+
+  var titles = down.map(choice => choice.title)
+  if measuring.title is some(title) and not measures.is_empty() { titles.push(title) }
+  if titles.is_empty() { titles.push(:empty) }
+  Model { titles, rows, columns, figures }
 }
 
 fn total_of(choice: LevelChoice) -> Total { total_at(choice.total, choice.wording.labels[3]) }
@@ -174,26 +215,39 @@ fn tabulated(
   measures.tabulate(if measuring.title is some(title) { :down(title.text) } else { :across })
 }
 
-fn figure_of(row: Leaf, column: Leaf, all: [Record], measures: [MeasureChoice]) -> Text? {
-  numbers = row.numbers.filter(number => column.numbers.has(number))
-  if numbers.is_empty() { return none }
-  at = row.measure else column.measure else return "{numbers}"
-  base = measures[at].base else return "{at}: {numbers}"
-  whole: List<Int> = match base {
-    :row => row.numbers
-    :column => column.numbers
-    :all => all.map(record => record.number)
-    :parent_row => column.numbers.filter(number => row.parent.has(number))
-    :parent_column => row.numbers.filter(number => column.parent.has(number))
-  }
+// The heading cells beside each row and above each column, from the outermost inward.
+data Margins { beside: List<List<Cell>>, above: List<List<Cell>> }
 
-  "{at}: {numbers} of {whole}"
+fn margins_of(model: Model, grid: Grid) -> Margins {
+  top = grid.head_height
+  left = model.titles.size
+  Margins {
+    beside: List.filled_by(
+      model.rows.size,
+      y => distinct(List.filled_by(left, x => grid.at(top + y, x))),
+    ),
+    above: List.filled_by(
+      model.columns.size,
+      x => distinct(List.filled_by(top, y => grid.at(y, left + x))),
+    ),
+  }
 }
 
 fn distinct(cells: [Cell]) -> List<Cell> {
   var kept = copy cells
   kept.dedup()
   kept
+}
+
+fn check_lists(model: Model, texts: Table<Text>) {
+  expect texts.figures == model.figures
+  expect texts.rows == model.rows.map(row => row.path.map(heading => heading.label))
+  expect texts.columns == model.columns.map(column => column.path.map(heading => heading.label))
+}
+
+fn check_size(model: Model, grid: Grid) {
+  expect grid.places.size == grid.head_height + model.rows.size
+  expect grid.width() == model.titles.size + model.columns.size
 }
 
 // Neighbors have the same heading cell exactly as far in as they have the same keys.
@@ -217,8 +271,8 @@ fn check_headings(lines: [Leaf], headings: [List<Cell>]) {
 }
 
 // Each level of rows has a corner cell, which is a heading unless its title is blank.
-fn check_corner(grid: Grid, titles: [Title]) {
-  for x, title in titles {
+fn check_corner(model: Model, grid: Grid) {
+  for x, title in model.titles {
     cell = grid.at(0, x)
     expect cell.height == grid.head_height and cell.width == 1
     expect cell.is_heading == title.is_heading and not cell.is_total and cell.headers.is_empty()
@@ -228,8 +282,8 @@ fn check_corner(grid: Grid, titles: [Title]) {
 }
 
 // A heading names those that it's nested in, and a row heading then names its level's title.
-fn check_nesting(grid: Grid, beside: [List<Cell>], above: [List<Cell>]) {
-  for headings in beside {
+fn check_nesting(grid: Grid, margins: Margins) {
+  for headings in margins.beside {
     for level, heading in headings {
       corner = grid.at(0, heading.column)
       title: List<Cell> = if corner.is_heading { [corner] } else { [] }
@@ -237,9 +291,21 @@ fn check_nesting(grid: Grid, beside: [List<Cell>], above: [List<Cell>]) {
     }
   }
 
-  for headings in above {
+  for headings in margins.above {
     for level, heading in headings {
       expect heading.scope == "col" and heading.names(headings[..level])
+    }
+  }
+}
+
+fn check_figures(model: Model, grid: Grid, margins: Margins) {
+  for y, row in model.rows {
+    for x, column in model.columns {
+      cell = grid.at(grid.head_height + y, model.titles.size + x)
+      expect cell.text == (model.figures[y][x] else "")
+      expect not cell.is_heading and cell.width == 1 and cell.height == 1
+      expect cell.is_total == (row.path + column.path).any(heading => heading.key is none)
+      expect cell.names(margins.beside[y] + margins.above[x])
     }
   }
 }
@@ -282,6 +348,15 @@ fn named_ids(grid: Grid, stems: Stems) -> List<Text> {
   })
 }
 
+// With named ids, nothing else is different.
+fn check_named_ids(model: Model, grid: Grid, margins: Margins, named: Grid) {
+  var stems: Stems = Map()
+  for x, title in model.titles { stems[(0, x)] = "t-title-{spelled(title.text)}" }
+  add_stems(edit stems, "row", model.rows, margins.beside)
+  add_stems(edit stems, "col", model.columns, margins.above)
+  expect named == grid.with_ids(named_ids(grid, stems))
+}
+
 fn check_table(
   keys: [[Digit; 3]],
   down: [LevelChoice],
@@ -289,47 +364,20 @@ fn check_table(
   measuring: Measuring = Measuring {},
 ) {
   records = List.filled_by(keys.size, number => Record { number, keys: keys[number] })
-  rows = model(records, down, if measuring.title is none { [] } else { measuring.measures })
-  columns = model(records, across, if measuring.title is none { measuring.measures } else { [] })
-  var titles = down.map(choice => choice.title)
-  if measuring.title is some(title) and not measuring.measures.is_empty() { titles.push(title) }
-  if titles.is_empty() { titles.push(:empty) }
+  model = model_of(records, down, across, measuring)
+  texts = tabulated(records, down, across, measuring)
+  check_lists(model, texts)
 
-  figures = tabulated(records, down, across, measuring)
-  expect figures.figures
-    == rows.map(row => columns.map(column => figure_of(row, column, records, measuring.measures)))
-  expect figures.rows == rows.map(row => row.path.map(heading => heading.label))
-  expect figures.columns == columns.map(column => column.path.map(heading => heading.label))
+  grid = shown(texts)
+  check_size(model, grid)
+  check_corner(model, grid)
 
-  grid = shown(figures)
-  top = grid.head_height
-  left = titles.size
-  expect grid.places.size == top + rows.size and grid.width() == left + columns.size
-
-  beside = List.filled_by(rows.size, y => distinct(List.filled_by(left, x => grid.at(top + y, x))))
-  above =
-    List.filled_by(columns.size, x => distinct(List.filled_by(top, y => grid.at(y, left + x))))
-  check_headings(rows, beside)
-  check_headings(columns, above)
-  check_corner(grid, titles)
-  check_nesting(grid, beside, above)
-
-  for y, row in rows {
-    for x, column in columns {
-      cell = grid.at(top + y, left + x)
-      expect cell.text == (figure_of(row, column, records, measuring.measures) else "")
-      expect not cell.is_heading and cell.width == 1 and cell.height == 1
-      expect cell.is_total == (row.path + column.path).any(heading => heading.key is none)
-      expect cell.names(beside[y] + above[x])
-    }
-  }
-
-  // With named ids, nothing else is different.
-  var stems: Stems = Map()
-  for x, title in titles { stems[(0, x)] = "t-title-{spelled(title.text)}" }
-  add_stems(edit stems, "row", rows, beside)
-  add_stems(edit stems, "col", columns, above)
-  expect shown(figures, ids: :named) == grid.with_ids(named_ids(grid, stems))
+  margins = margins_of(model, grid)
+  check_headings(model.rows, margins.beside)
+  check_headings(model.columns, margins.above)
+  check_nesting(grid, margins)
+  check_figures(model, grid, margins)
+  check_named_ids(model, grid, margins, shown(texts, ids: :named))
 }
 
 test "any table agrees with the model" (
