@@ -1,5 +1,5 @@
 import ./tests/helpers { Refused }
-import ./tests/sales { Sale, Totals, by_city_and_year, sums_of }
+import ./tests/sales { Sale, Totals, by_city_and_year, sums_of, three_sales }
 
 const unsorted_sales: List<Sale> = [
   Sale { region: "South", city: "Rome", year: 2026, quarter: 1, amount: 70 },
@@ -28,6 +28,16 @@ test "a subtotal is the mean of the records, and not of the cities' means" {
 test "a side with no levels has one heading, over all the records" {
   sums = sums_of(Crosstab(unsorted_sales))
   expect sums.rows == [["Total"]] and sums.columns == [["Total"]] and sums.figures == [[160]]
+}
+
+test "keys are as found among all the records, and not among those of their parent" {
+  var sheet = Crosstab(three_sales)
+  sheet.add_rows("Region", sale => sale.region, order: :as_found)
+  sheet.add_rows("City", sale => sale.city, total: :first("All"), order: :as_found)
+  sums = sums_of(sheet)
+  expect sums.rows.map(labels => labels.join("/"))
+    == ["South/All", "South/Rome", "North/All", "North/Rome", "North/Oslo"]
+  expect sums.figures == [[10], [10], [90], [60], [30]]
 }
 
 test "a labeled key is sorted by its key, and shown as its label" {

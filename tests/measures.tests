@@ -1,10 +1,12 @@
 // Tables of several measures, whose names are the innermost headings.
 
-import crosstab { Crosstab, Table }
+import crosstab { Crosstab, Names, Table }
 import sim
 import tasks
 import ./helpers { shown }
-import ./sales { Sale, add_count, add_mean, add_revenue, by_region_and_year, five_sales }
+import ./sales {
+  Sale, add_count, add_mean, add_revenue, by_region_and_year, five_sales, three_sales,
+}
 
 test "measures of different types stand side by side under each column, totals included" {
   sheet = by_region_and_year(:last("All regions"), :last("All years"))
@@ -61,6 +63,34 @@ test "measures of no records leave only the titles" {
   expect shown(down_by_city([])).picture() == ["Region|City|Measure"]
 }
 
+test "with no records and no levels of rows, the corner is one cell, however deep the columns are" {
+  records = List<Sale>()
+  var sheet = Crosstab(records)
+  sheet.add_columns(sale => sale.region, total: :last("All regions"))
+  sheet.add_columns(sale => sale.city, total: :last("Subtotal"))
+  var measures = sheet.measures()
+  add_revenue(edit measures)
+
+  (names, corner) = each(
+    (Names.across, `<td ></td>`),
+    (Names.down("Measure"), `<th id="sales-title-measure" scope="col">Measure</th>`),
+  )
+
+  texts = measures.tabulate(names)
+  expect texts.rows.is_empty() and texts.columns.is_empty() and texts.figures.is_empty()
+  markup = texts.html("sales", text => text, caption: "No sales", ids: :named).into_text()
+  expect markup.lines() == [
+    `<table class="crosstab">`,
+    `<caption>No sales</caption>`,
+    `<thead>`,
+    "<tr>{corner}</tr>",
+    `</thead>`,
+    `<tbody>`,
+    `</tbody>`,
+    `</table>`,
+  ]
+}
+
 test "on a side with no levels, the names replace the lone total" {
   sheet = Crosstab(five_sales)
   var measures = sheet.measures()
@@ -70,6 +100,18 @@ test "on a side with no levels, the names replace the lone total" {
   expect across.picture() == ["|Revenue", "Total|1,600"]
   expect down.picture() == ["Measure|Total", "Revenue|1,600"]
   expect not (across.cells + down.cells).any(cell => cell.is_total)
+}
+
+test "a measure called Total is still a measure" {
+  sheet = Crosstab(three_sales)
+  var measures = sheet.measures()
+  add_revenue(edit measures, "Total")
+  add_count(edit measures, "")
+  grid = shown(measures.tabulate(names: :down("")), "sales", :named)
+  expect not grid.at(0, 0).is_heading
+  expect grid.picture() == ["|Total", "Total|100", "(blank)|3"]
+  expect grid.ids() == ["sales-col-total", "sales-row-total", "sales-row-"]
+  expect not grid.cells.any(cell => cell.is_total)
 }
 
 test "a name is a heading like any other, and equal names stay separate" {

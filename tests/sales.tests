@@ -16,6 +16,12 @@ pub data Sale {
   amount: Int = 1,
 }
 
+pub const three_sales: List<Sale> = [
+  Sale { region: "South", city: "Rome", amount: 10 },
+  Sale { region: "North", city: "Oslo", amount: 30 },
+  Sale { region: "North", city: "Rome", amount: 60 },
+]
+
 pub const five_sales: List<Sale> = [
   Sale { region: "North", city: "Bergen", year: 2026, amount: 300 },
   Sale { region: "North", city: "Oslo", year: 2025, amount: 100 },
