@@ -1,6 +1,6 @@
 // Why replacing the zero bytes of a text replaces just its NULs.
 
-part of render
+part of readable
 
 // A zero byte is always a whole character, so replacing bytes leaves the other characters alone.
 proof fn replacing_shows_nuls(text: [u8]) {
