@@ -17,6 +17,7 @@ pub module
 
 import markup
 import ./base { reaches_of, widen }
+import ./contents { Contents }
 import ./figures { combine_cells }
 import ./headings { Headings }
 import ./layout { Layout, max_colspan, max_rowspan }
@@ -257,8 +258,8 @@ pub fn Table.html<F: Owned, E>(
   ids: Ids = :positional,
 ) -> Html fails E {
   figures = @figures.map(row => row.map(figure => figure.map(format)))
-  contents = render.Contents { caption, titles: @titles, rows: @rows, columns: @columns, figures }
-  render.html(@layout, contents, id_prefix, ids)
+  contents = Contents { layout: @layout, titles: @titles, rows: @rows, columns: @columns, figures }
+  render.html(contents, caption, id_prefix, ids)
 }
 
 // Formats a figure as a percentage of its base, as in "66.7%". It's rounded exactly, with halves

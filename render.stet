@@ -2,60 +2,50 @@
 // through, so it goes through `without_nuls` first.
 
 import markup
+import ./contents { Contents, HeadingCell, HeadingKind }
 import ./layout { Cell, Layout }
 import ./naming { NamedIds }
-import ./readable { heading_text, is_blank, without_nuls }
+import ./readable { without_nuls }
 
 // Whether a heading's id comes from its place, as in "sales-r2c1", or from its labels, as in
 // "sales-row-north-oslo".
 pub type Ids = positional | named
 
-// What's written in the table. `rows` and `columns` have the labels of each one's headings, with a
-// measure's name last.
-pub data Contents {
-  caption: Str,
-  titles: [Text],
-  rows: [List<Text>],
-  columns: [List<Text>],
-  figures: [List<Text?>],
-}
+type Writer { contents: Contents, id_prefix: Text, named_ids: NamedIds? }
 
-type Writer { layout: read Layout, contents: Contents, id_prefix: Text, named_ids: NamedIds? }
-
-pub fn html(layout: Layout, contents: Contents, id_prefix: Str, ids: Ids) -> Html {
+pub fn html(contents: Contents, caption: Str, id_prefix: Str, ids: Ids) -> Html {
   named_ids: NamedIds? = match ids {
     :positional => none
-    :named => name_headings(layout, contents, id_prefix)
+    :named => name_headings(contents, id_prefix)
   }
 
   // Spaces separate the ids in a `headers` attribute, so an id can't have one.
-  writer = Writer { layout, contents, id_prefix: id_prefix.percent_encode(), named_ids }
-  caption: Html = if contents.caption.is_empty() {
-    ""
-  } else {
-    "<caption>{without_nuls(contents.caption)}</caption>\n"
-  }
-
+  writer = Writer { contents, id_prefix: id_prefix.percent_encode(), named_ids }
+  layout = contents.layout
   head = writer.rows(0, layout.head_height())
   body = writer.rows(layout.head_height(), layout.height())
-  "<table class=\"crosstab\">\n{caption}<thead>\n{head}</thead>\n<tbody>\n{body}</tbody>\n</table>"
+  "<table class=\"crosstab\">\n{caption_of(caption)}<thead>\n{head}</thead>\n<tbody>\n{body}</tbody>\n</table>"
 }
 
-fn name_headings(layout: Layout, contents: Contents, prefix: Str) -> NamedIds {
+fn caption_of(text: Str) -> Html {
+  if text.is_empty() { "" } else { "<caption>{without_nuls(text)}</caption>\n" }
+}
+
+fn name_headings(contents: Contents, prefix: Str) -> NamedIds {
   var ids = NamedIds(prefix)
-  for cell in naming_order(layout) {
-    match layout.role_of(cell) {
-      :title(level) if is_blank(contents.titles[level]) => {}
-      :title(level) => ids.add(cell, "title", [contents.titles[level]])
-      :row_heading(line, level) => ids.add(cell, "row", contents.rows[line][..=level])
-      :column_heading(line, level) => ids.add(cell, "col", contents.columns[line][..=level])
-      :row_name(line) => ids.add(cell, "row", contents.rows[line])
-      :column_name(line) => ids.add(cell, "col", contents.columns[line])
-      :figure(_, _) => {}
+  for cell in naming_order(contents.layout) {
+    if contents.at(cell) is :heading(heading) {
+      ids.add(cell, word_for(heading.kind), heading.labels)
     }
   }
 
   ids
+}
+
+table word_for(kind: HeadingKind) -> Str {
+  :title  => "title"
+  :row    => "row"
+  :column => "col"
 }
 
 // A shared name goes to the first heading that asks for it. So the totals come first, where no key
@@ -75,7 +65,7 @@ fn naming_order(layout: Layout) -> List<Cell> {
 fn Writer.rows(self, start: Size, end: Size) -> List<Html> {
   var rows = List<Html>()
   for row in start..end {
-    cells = @layout.cells_in(row).map(cell => @cell(cell))
+    cells = @contents.layout.cells_in(row).map(cell => @cell(cell))
     rows.push("<tr>{cells}</tr>\n")
   }
 
@@ -83,12 +73,9 @@ fn Writer.rows(self, start: Size, end: Size) -> List<Html> {
 }
 
 fn Writer.cell(self, cell: Cell) -> Html {
-  match @layout.role_of(cell) {
-    :title(level) => @title(cell, @contents.titles[level])
-    :row_heading(line, level) => @heading(cell, "row", @contents.rows[line][level])
-    :column_heading(line, level) => @heading(cell, "col", @contents.columns[line][level])
-    :row_name(line) => @heading(cell, "row", name_in(@contents.rows[line]))
-    :column_name(line) => @heading(cell, "col", name_in(@contents.columns[line]))
+  match @contents.at(cell) {
+    :heading(heading) => @heading(heading)
+    :plain_corner => "<td rowspan=\"{span(cell.rows.size())}\"></td>"
     :figure(row, column) => {
       text = without_nuls(@contents.figures[row][column] else "")
       "<td headers=\"{@headers(cell)}\" class=\"{@class(cell)}\">{text}</td>"
@@ -96,19 +83,15 @@ fn Writer.cell(self, cell: Cell) -> Html {
   }
 }
 
-fn name_in(labels: [Text]) -> Str { labels[labels.size - 1] }
-
-// A blank title isn't a heading, so a screen reader shouldn't announce it as one.
-fn Writer.title(self, cell: Cell, title: Str) -> Html {
-  if is_blank(title) { return "<td rowspan=\"{span(cell.rows.size())}\"></td>" }
-  @heading(cell, "col", title)
+fn Writer.heading(self, heading: HeadingCell) -> Html {
+  cell = heading.cell
+  headers = @headers(cell, @contents.title_of(heading))
+  "<th id=\"{@id(cell)}\" scope=\"{scope_of(heading.kind)}\" headers=\"{headers}\" rowspan=\"{span(cell.rows.size())}\" colspan=\"{span(cell.columns.size())}\" class=\"{@class(cell)}\">{heading.text()}</th>"
 }
 
-fn Writer.heading(self, cell: Cell, scope: Str, label: Str) -> Html {
-  // A name under a total is styled like it, but doesn't stand for it.
-  is_name = @layout.role_of(cell) is :row_name(_) | :column_name(_)
-  text = heading_text(label, @layout.is_total(cell) and not is_name)
-  "<th id=\"{@id(cell)}\" scope=\"{scope}\" headers=\"{@headers(cell)}\" rowspan=\"{span(cell.rows.size())}\" colspan=\"{span(cell.columns.size())}\" class=\"{@class(cell)}\">{text}</th>"
+table scope_of(kind: HeadingKind) -> Str {
+  :row              => "row"
+  :column or :title => "col"
 }
 
 fn Writer.id(self, heading: Cell) -> Text {
@@ -117,19 +100,14 @@ fn Writer.id(self, heading: Cell) -> Text {
 
 // The attributes below are left out where they're none.
 
-fn Writer.headers(self, cell: Cell) -> Text? {
-  var headings = @layout.headings_of(cell)
-  level = cell.columns.start
-  if @layout.role_of(cell) is :row_heading(_, _) | :row_name(_)
-      and not is_blank(@contents.titles[level]) {
-    headings.push(@layout.cell_at(0, level))
-  }
-
+fn Writer.headers(self, cell: Cell, title: Cell? = none) -> Text? {
+  var headings = @contents.layout.headings_of(cell)
+  if title is some(corner) { headings.push(corner) }
   if headings.is_empty() { none } else { headings.map(heading => @id(heading)).join(" ") }
 }
 
 fn Writer.class(self, cell: Cell) -> Str? {
-  if @layout.is_total(cell) { "total" } else { none }
+  if @contents.layout.is_total(cell) { "total" } else { none }
 }
 
 fn span(size: Int) -> Int? {
