@@ -20,6 +20,7 @@ import ./base { reaches_of, widen }
 import ./contents { Contents }
 import ./figures { combine_cells }
 import ./headings { Headings }
+import ./ids { HeadingIds }
 import ./layout { Layout, max_colspan, max_rowspan }
 import ./level { Level }
 import ./percentage
@@ -27,7 +28,7 @@ import ./render
 import ./side { Side }
 
 pub type Base = base.Base
-pub type Ids = render.Ids
+pub type Ids = ids.Ids
 pub type Order = level.Order
 pub type Total = level.Total
 
@@ -249,7 +250,7 @@ pub type Table<F: Owned> {
 // "sales-row-north-new-york". In a label, A to Z become lower case, a space becomes a hyphen, and
 // the rest is percent-encoded. If headings would share an id, totals come first, and then the
 // markup's order decides. The first keeps the id, and the rest add ":2", ":3" and so on. So a link
-// can move if a heading with the same name is added or removed, or if their order changes.
+// can move if one of those headings is added or removed, or if their order changes.
 pub fn Table.html<F: Owned, E>(
   self,
   id_prefix: Str,
@@ -259,7 +260,7 @@ pub fn Table.html<F: Owned, E>(
 ) -> Html fails E {
   figures = @figures.map(row => row.map(figure => figure.map(format)))
   contents = Contents { layout: @layout, titles: @titles, rows: @rows, columns: @columns, figures }
-  render.html(contents, caption, id_prefix, ids)
+  render.html(contents, HeadingIds(contents, id_prefix, ids), caption)
 }
 
 // Formats a figure as a percentage of its base, as in "66.7%". It's rounded exactly, with halves

@@ -1,4 +1,4 @@
-// Names the headings of a million records' table, where half of its 140,000 rows have one name.
+// Gives named ids to a million records' table, where half of its 140,000 rows have one label.
 
 import crosstab { Crosstab, Labeled }
 
