@@ -119,7 +119,7 @@ fn table_of<F: Owned>(
       down.headings(row_names, max_rowspan),
       // With no columns, a second row of headings would have no cells, which HTML doesn't allow.
       if across.lines.is_empty() {
-        Headings([], 1, max_colspan)
+        Headings([], 0, max_colspan)
       } else {
         across.headings(column_names, max_colspan)
       },

@@ -18,20 +18,22 @@ pub spec fn Span.has(self, position: Int) -> Bool { @start <= position < @end }
 
 // What one heading cell covers. A key's heading has one level and all the lines under it. A total's
 // has a line for each measure, and the levels of keys from its own inward. A measure's name has one
-// line and one level.
+// line and one level, and so has the lone "Total".
 pub data Block { lines: Span, levels: Span }
 
-// If it `has_names`, the innermost level is the measures' names, which counts toward `depth` but
-// isn't in the paths. `runs[level][line]` is the lines that share a heading with that one at a
-// level of keys.
+// There are `depth` levels of headings, and the first `key_depth` are levels of keys. If it
+// `has_names`, one more holds the measures' names. A side with neither has one level, for the lone
+// "Total". `runs[level][line]` is the lines that share a heading with that one at a level of keys.
 pub type Headings {
   pub readonly depth: Size,
+  pub readonly key_depth: Size,
   pub readonly has_names: Bool,
   pub readonly max_span: Size,
   pub readonly paths: List<Path>,
   runs: List<List<Span>>,
 }
-  claim @depth >= 1 and @max_span >= 1 and @runs.size == levels_of_keys(@depth, @has_names)
+  claim @depth == depth_of(@key_depth, @has_names)
+  claim @depth >= 1 and @max_span >= 1 and @runs.size == @key_depth
   claim are_grouped(@paths)
   claim every level, runs in @runs { are_runs(runs, @paths, level) }
   claim every level, runs in @runs { are_cut_to_fit(runs, @paths, level, @max_span) }
@@ -39,32 +41,31 @@ pub type Headings {
 // A heading that has more than `max_span` lines is cut into pieces.
 pub fn Headings.new(
   take paths: List<Path>,
-  depth: Size,
+  key_depth: Size,
   max_span: Size,
   has_names: Bool = false,
 ) -> Headings {
-  require depth >= 1, max_span >= 1
+  require max_span >= 1
   proved require are_grouped(paths)
-  claim result.depth == depth and result.max_span == max_span and result.paths == old paths
+  claim result.key_depth == key_depth and result.max_span == max_span and result.paths == old paths
   claim result.has_names == has_names
 
-  runs =
-    List.filled_by(levels_of_keys(depth, has_names), level => find_runs(paths, level, max_span))
-  Headings { depth, has_names, max_span, paths, runs }
+  runs = List.filled_by(key_depth, level => find_runs(paths, level, max_span))
+  Headings { depth: depth_of(key_depth, has_names), key_depth, has_names, max_span, paths, runs }
 }
 
-fn levels_of_keys(depth: Size, has_names: Bool) -> Int {
-  if has_names { depth - 1 } else { depth }
+fn depth_of(key_depth: Size, has_names: Bool) -> Int {
+  if has_names { key_depth + 1 } else { max(key_depth, 1) }
 }
 
-// The number of levels, not counting the names.
-pub fn Headings.key_depth(self) -> Int {
-  claim result + (if @has_names { 1 } else { 0 }) == @depth
+// Whether a line is a total that was asked for. The lone "Total" isn't one, since it has no other
+// lines to add up.
+pub fn Headings.is_total(self, line: Size) -> Bool { @paths[line].size < @key_depth }
 
-  levels_of_keys(@depth, @has_names)
+// Whether a line's heading at this level is its total's, and not a key's.
+pub fn Headings.is_total_at(self, line: Size, level: Size) -> Bool {
+  level == @paths[line].size and @is_total(line)
 }
-
-pub fn Headings.is_total(self, line: Size) -> Bool { @paths[line].size < @key_depth() }
 
 // Returns the heading cell that covers a line at a level.
 pub fn Headings.block_at(self, line: Size, level: Size) -> Block {
@@ -83,7 +84,7 @@ pub fn Headings.block_at(self, line: Size, level: Size) -> Block {
     }
   }
 
-  if level == @key_depth() {
+  if level == @key_depth {
     return Block { lines: Span.at(line), levels: Span.at(level) }
   }
 
@@ -92,12 +93,12 @@ pub fn Headings.block_at(self, line: Size, level: Size) -> Block {
     return Block { lines: @runs[level][line], levels: Span.at(level) }
   }
 
-  Block { lines: @runs[key_count][line], levels: Span { start: key_count, end: @key_depth() } }
+  Block { lines: @runs[key_count][line], levels: Span { start: key_count, end: @key_depth } }
 }
 
 // Whether one heading should cover both lines at this level, if its length were no object.
 pub spec fn Headings.should_merge(self, line: Int, other: Int, level: Int) -> Bool {
-  level < @key_depth() and have_same_heading(@paths[other], @paths[line], level)
+  level < @key_depth and have_same_heading(@paths[other], @paths[line], level)
 }
 
 // Whether two lines have the same key at this level, and at every level outside it, or else are

@@ -29,14 +29,14 @@ test "a heading that's too long is cut, and only that one" {
 
 test "a total spans its measures, and stops short of their names" {
   paths: List<Path> = [[0, 0], [0, 0], [0], [0], [], []]
-  expect picture(Headings(paths, 3, 9, has_names: true)) == ["aaaabb", "ccddbb", "efghij"]
+  expect picture(Headings(paths, 2, 9, has_names: true)) == ["aaaabb", "ccddbb", "efghij"]
 }
 
 test "a total over too many measures is cut" {
-  expect picture(Headings([[], [], []], 3, 2, has_names: true)) == ["aab", "aab", "cde"]
+  expect picture(Headings([[], [], []], 2, 2, has_names: true)) == ["aab", "aab", "cde"]
 }
 
 test "names can be the only level, and then aren't under a total" {
-  names = Headings([[], []], 1, 9, has_names: true)
+  names = Headings([[], []], 0, 9, has_names: true)
   expect picture(names) == ["ab"] and not names.is_total(0)
 }

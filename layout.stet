@@ -17,8 +17,8 @@ pub spec fn Cell.covers(self, row: Int, column: Int) -> Bool {
   @rows.has(row) and @columns.has(column)
 }
 
-// What a cell is for. A heading has its first line and its level, a measure's name has its line,
-// and a figure has its two lines.
+// What a cell is for. The heading of a key, of a total or of the lone "Total" has its first line
+// and its level, a measure's name has its line, and a figure has its two lines.
 pub type Role =
   | title(Size)
   | row_heading(Size, Size)
@@ -41,7 +41,7 @@ pub fn Layout.new(take down: Headings, take across: Headings) -> Layout {
 pub spec fn fit_html(down: Headings, across: Headings) -> Bool {
   down.max_span == max_rowspan
     and across.max_span == max_colspan
-    and down.key_depth() <= max_colspan
+    and down.key_depth <= max_colspan
     and across.depth <= max_rowspan
 }
 
@@ -110,9 +110,9 @@ pub fn Layout.role_of(self, cell: Cell) -> Role {
   column = cell.columns.start
   match (Size.of(row - @head_height()), Size.of(column - @stub_width())) {
     (none, none) => :title(column)
-    (some(line), none) if column == @down.key_depth() => :row_name(line)
+    (some(line), none) if @down.has_names and column == @down.key_depth => :row_name(line)
     (some(line), none) => :row_heading(line, column)
-    (none, some(line)) if row == @across.key_depth() => :column_name(line)
+    (none, some(line)) if @across.has_names and row == @across.key_depth => :column_name(line)
     (none, some(line)) => :column_heading(line, row)
     (some(row_line), some(column_line)) => :figure(row_line, column_line)
   }
@@ -122,8 +122,8 @@ pub fn Layout.role_of(self, cell: Cell) -> Role {
 pub fn Layout.is_total(self, cell: Cell) -> Bool {
   match @role_of(cell) {
     :title(_) => false
-    :row_heading(line, level) => level == @down.paths[line].size
-    :column_heading(line, level) => level == @across.paths[line].size
+    :row_heading(line, level) => @down.is_total_at(line, level)
+    :column_heading(line, level) => @across.is_total_at(line, level)
     :row_name(line) => @down.is_total(line)
     :column_name(line) => @across.is_total(line)
     :figure(row, column) => @down.is_total(row) or @across.is_total(column)

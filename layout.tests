@@ -38,9 +38,17 @@ test headings_at {
 
 test "the last level holds names, which count as a total's if they're under one" {
   paths: List<List<Int>> = [[0], [0], [], []]
-  layout = Layout(Headings([[0]], 1, max_rowspan), Headings(paths, 2, max_colspan, has_names: true))
+  layout = Layout(Headings([[0]], 1, max_rowspan), Headings(paths, 1, max_colspan, has_names: true))
   names = layout.cells_in(1)
   expect names.map(cell => layout.role_of(cell))
     == [:column_name(0), :column_name(1), :column_name(2), :column_name(3)]
   expect names.map(cell => layout.is_total(cell)) == [false, false, true, true]
+}
+
+test "the lone Total is a heading, and neither a measure's name nor a total" {
+  layout = Layout(Headings([[]], 0, max_rowspan), Headings([[]], 0, max_colspan))
+  cells = layout.cells_in(0) + layout.cells_in(1)
+  expect cells.map(cell => layout.role_of(cell))
+    == [:title(0), :column_heading(0, 0), :row_heading(0, 0), :figure(0, 0)]
+  expect not cells.any(cell => layout.is_total(cell))
 }

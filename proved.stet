@@ -65,11 +65,10 @@ pub fn values_in_each_cell(sheet: Crosstab<Int>) -> Table<List<Int>> {
     result.layout.head_height() == max(across.levels.size, 1)
   }
 
-  // No level is taken for one of names. The lone "Total" goes where they would.
-  claim result.layout.down.has_names == down.levels.is_empty()
-  claim if not sheet.records.is_empty() {
-    result.layout.across.has_names == across.levels.is_empty()
-  }
+  // Every level is one of keys, and a plain table has no measures' names.
+  claim not result.layout.down.has_names and not result.layout.across.has_names
+  claim result.layout.down.key_depth == down.levels.size
+  claim if not sheet.records.is_empty() { result.layout.across.key_depth == across.levels.size }
 
   // Each figure comes from just the records that are under both its row and its column, and is none
   // exactly if there aren't any.
@@ -213,7 +212,8 @@ spec fn has_each_line(side: Side, labels: [List<Text>], headings: Headings) -> B
   headings.paths == side.lines.map(line => line.path)
     and labels.size == side.lines.size
     and (side.lines.is_empty() or headings.depth == max(side.axis.levels.size, 1))
-    and (side.lines.is_empty() or headings.has_names == side.axis.levels.is_empty())
+    and (side.lines.is_empty() or headings.key_depth == side.axis.levels.size)
+    and not headings.has_names
     and every at, line in side.lines { are_labels_on(side.axis, labels[at], line.path) }
 }
 

@@ -15,26 +15,24 @@ pub fn Side.new(levels: [Level], record_count: Size) -> Side {
   Side { axis: tree, lines }
 }
 
+// The label of a side that has neither levels nor names, so that every cell has a heading in each
+// direction.
+const lone_total: Text = "Total"
+
 // Returns the labels of each row's or column's headings, from the outermost inward.
 pub fn Side.labels(self, names: [Text]) -> List<List<Text>> {
+  if names.is_empty() and @axis.levels.is_empty() { return List.filled(@lines.size, [lone_total]) }
+
   labels = @lines.map(line => @axis.labels(line.path))
-  shown = @names_shown(names)
-  if shown.is_empty() { return labels }
-  List.filled_by(labels.size * shown.size, at => labels[at / shown.size] + [shown[at % shown.size]])
+  if names.is_empty() { return labels }
+  List.filled_by(labels.size * names.size, at => labels[at / names.size] + [names[at % names.size]])
 }
 
 pub fn Side.headings(self, names: [Text], max_span: Size) -> Headings {
-  count = @names_shown(names).size
-  if count == 0 {
+  if names.is_empty() {
     return Headings(@lines.map(line => line.path), @axis.levels.size, max_span)
   }
 
-  paths = List.filled_by(@lines.size * count, at => @lines[at / count].path)
-  Headings(paths, @axis.levels.size + 1, max_span, has_names: true)
-}
-
-// A side with neither levels nor names gets a single heading where the names would be, so that
-// every cell has a heading in each direction.
-fn Side.names_shown(self, names: [Text]) -> List<Text> {
-  if names.is_empty() and @axis.levels.is_empty() { ["Total"] } else { names }
+  paths = List.filled_by(@lines.size * names.size, at => @lines[at / names.size].path)
+  Headings(paths, @axis.levels.size, max_span, has_names: true)
 }
