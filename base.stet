@@ -1,16 +1,42 @@
-// Finds the records that a figure is compared with. They're those of a wider row and a wider
-// column, which needn't be shown.
+// Works out the base that a figure is compared with. Its records are those of a wider row and a
+// wider column, which needn't be shown.
 
 import ./axis { Axis, Line, Path }
+import ./figures { combine_cells }
+import ./side { Side }
 
 // Dropping a row's or a column's innermost key gives its parent. One with no keys is its own.
 pub type Base = row | column | all | parent_row | parent_column
 
+// The bases of a table's cells. One that several cells share is kept once, in `wholes`. `rows` and
+// `columns` have the position there for each of the table's own.
+pub type Bases<F: Owned> { wholes: List<List<F?>>, rows: List<Int>, columns: List<Int> }
+
+// `values` has each record's value.
+pub fn combine_bases<V: Copy, F: Owned, E>(
+  down: Side,
+  across: Side,
+  base: Base,
+  values: [V],
+  combine: fn([V]) -> F fails E,
+) -> Bases<F> fails E {
+  (row_reach, column_reach) = reaches_of(base)
+  rows = widen(down.axis, down.lines, row_reach)
+  columns = widen(across.axis, across.lines, column_reach)
+  wholes = combine_cells(rows.lines, columns.lines, across.axis, values, combine)
+  Bases { wholes, rows: rows.positions, columns: columns.positions }
+}
+
+// Returns the base of a cell that has records.
+pub fn Bases.at(self, row: Size, column: Size) -> read F {
+  @wholes[@rows[row]][@columns[column]] else panic("a base has at least its cell's records")
+}
+
 // How far a base reaches on one side of the table.
-pub type Reach = own | parent | all
+type Reach = own | parent | all
 
 // A base's reach among the rows, and then among the columns.
-pub table reaches_of(base: Base) -> (Reach, Reach) {
+table reaches_of(base: Base) -> (Reach, Reach) {
   :row           => (:own, :all)
   :column        => (:all, :own)
   :all           => (:all, :all)
@@ -19,9 +45,9 @@ pub table reaches_of(base: Base) -> (Reach, Reach) {
 }
 
 // The wider lines that some lines reach, each listed once. `positions` has where each one's is.
-pub data Widened { lines: List<Line>, positions: List<Int> }
+data Widened { lines: List<Line>, positions: List<Int> }
 
-pub fn widen(tree: Axis, lines: [Line], reach: Reach) -> Widened {
+fn widen(tree: Axis, lines: [Line], reach: Reach) -> Widened {
   claim result.positions.size == lines.size and result.lines.all_distinct(line => line.path)
   claim every at, position in result.positions {
     0 <= position < result.lines.size

@@ -16,7 +16,7 @@
 pub module
 
 import markup
-import ./base { reaches_of, widen }
+import ./base { combine_bases }
 import ./contents { Contents }
 import ./figures { combine_cells }
 import ./headings { Headings }
@@ -184,17 +184,10 @@ pub fn Measures.add_with_base<R, V: Copy, F: Owned, E>(
 ) fails E {
   values = @records.map(value)
   figures = combine_cells(@down.lines, @across.lines, @across.axis, values, combine)
-  (row_reach, column_reach) = reaches_of(base)
-  rows = widen(@down.axis, @down.lines, row_reach)
-  columns = widen(@across.axis, @across.lines, column_reach)
-  wholes = combine_cells(rows.lines, columns.lines, @across.axis, values, combine)
+  bases = combine_bases(@down, @across, base, values, combine)
   texts = List.filled_by(@down.lines.size, row => {
     List.filled_by(@across.lines.size, column => {
-      figures[row][column].map(figure => {
-        whole = wholes[rows.positions[row]][columns.positions[column]]
-          else panic("a base has at least its cell's records")
-        format(figure, whole)
-      })
+      figures[row][column].map(figure => format(figure, bases.at(row, column)))
     })
   })
 
