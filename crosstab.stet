@@ -23,6 +23,7 @@ import ./headings { Headings }
 import ./ids { HeadingIds }
 import ./layout { Layout, max_colspan, max_rowspan }
 import ./level { Level }
+import ./measure { Measure, texts_across, texts_down }
 import ./percentage
 import ./render
 import ./side { Side }
@@ -142,9 +143,6 @@ pub type Measures<R> {
   claim @down.axis.levels.size <= max_levels and @across.axis.levels.size <= max_levels
   claim @down.axis.paths.size == @records.size and @across.axis.paths.size == @records.size
 
-// `texts[row][column]` is none where there are no records.
-internal data Measure { name: Text, texts: List<List<Text?>> }
-
 // Starts a table of several measures, with the levels that have been added so far.
 pub fn Crosstab.measures(self) -> Measures<R> {
   Measures {
@@ -199,21 +197,14 @@ pub fn Measures.add_with_base<R, V: Copy, F: Owned, E>(
 pub fn Measures.tabulate(self, names: Names = :across) -> Table<Text> {
   require not @added.is_empty()
 
-  count = @added.size
   labels = @added.map(measure => measure.name)
   match names {
     :across => {
-      texts = List.filled_by(@down.lines.size, row => {
-        List.filled_by(@across.lines.size * count, at => @added[at % count].texts[row][at / count])
-      })
-
+      texts = texts_across(@added, @down.lines.size, @across.lines.size)
       table_of(@down, @across, @titles, texts, column_names: labels)
     }
     :down(title) => {
-      texts = List.filled_by(@down.lines.size * count, at => {
-        List.filled_by(@across.lines.size, column => @added[at % count].texts[at / count][column])
-      })
-
+      texts = texts_down(@added, @down.lines.size, @across.lines.size)
       table_of(@down, @across, @titles + [title], texts, row_names: labels)
     }
   }

@@ -3,9 +3,10 @@
 // used.
 
 import ./axis { Axis }
-import ./crosstab { Base, Crosstab, Measure, Measures, Order, Table, Total }
+import ./crosstab { Base, Crosstab, Measures, Order, Table, Total }
 import ./headings { Headings }
 import ./level { Level, is_found_before }
+import ./measure { Measure }
 import ./side { Side }
 
 pub data Sale { year: Int, amount: Int }

@@ -4,6 +4,7 @@
 import ./axis { Axis, Line }
 import ./headings { Headings }
 import ./level { Level }
+import ./measure { per_measure }
 
 // A side with no levels has one line, with an empty path, for all the records.
 pub type Side { pub readonly axis: Axis, pub readonly lines: List<Line> }
@@ -25,7 +26,7 @@ pub fn Side.labels(self, names: [Text]) -> List<List<Text>> {
 
   labels = @lines.map(line => @axis.labels(line.path))
   if names.is_empty() { return labels }
-  List.filled_by(labels.size * names.size, at => labels[at / names.size] + [names[at % names.size]])
+  per_measure(labels.size, names.size, (line, at) => labels[line] + [names[at]])
 }
 
 pub fn Side.headings(self, names: [Text], max_span: Size) -> Headings {
@@ -33,6 +34,6 @@ pub fn Side.headings(self, names: [Text], max_span: Size) -> Headings {
     return Headings(@lines.map(line => line.path), @axis.levels.size, max_span)
   }
 
-  paths = List.filled_by(@lines.size * names.size, at => @lines[at / names.size].path)
+  paths = per_measure(@lines.size, names.size, (line, _) => @lines[line].path)
   Headings(paths, @axis.levels.size, max_span, has_names: true)
 }
