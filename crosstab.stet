@@ -19,9 +19,8 @@ import markup
 import ./base { combine_bases }
 import ./contents { Contents }
 import ./figures { combine_cells }
-import ./headings { Headings }
 import ./ids { HeadingIds }
-import ./layout { Layout, max_colspan, max_rowspan }
+import ./layout { Layout }
 import ./level { Level }
 import ./measure { Measure, texts_across, texts_down }
 import ./percentage
@@ -98,34 +97,7 @@ pub fn Crosstab.tabulate<R, V: Copy, F: Owned, E>(
   down = Side(@row_levels, @records.size)
   across = Side(@column_levels, @records.size)
   figures = combine_cells(down.lines, across.lines, across.axis, values, combine)
-  table_of(down, across, @row_titles, figures)
-}
-
-fn table_of<F: Owned>(
-  down: Side,
-  across: Side,
-  titles: [Text],
-  take figures: List<List<F?>>,
-  row_names: [Text] = [],
-  column_names: [Text] = [],
-) -> Table<F> {
-  proved require down.axis.levels.size <= max_levels, across.axis.levels.size <= max_levels
-
-  Table {
-    rows: down.labels(row_names),
-    columns: across.labels(column_names),
-    figures,
-    titles: if titles.is_empty() { [""] } else { titles },
-    layout: Layout(
-      down.headings(row_names, max_rowspan),
-      // With no columns, a second row of headings would have no cells, which HTML doesn't allow.
-      if across.lines.is_empty() {
-        Headings([], 0, max_colspan)
-      } else {
-        across.headings(column_names, max_colspan)
-      },
-    ),
-  }
+  Table(down, across, @row_titles, figures)
 }
 
 // Where the measures' names go: across the top, or down the side under a title in the corner.
@@ -201,11 +173,11 @@ pub fn Measures.tabulate(self, names: Names = :across) -> Table<Text> {
   match names {
     :across => {
       texts = texts_across(@added, @down.lines.size, @across.lines.size)
-      table_of(@down, @across, @titles, texts, column_names: labels)
+      Table(@down, @across, @titles, texts, column_names: labels)
     }
     :down(title) => {
       texts = texts_down(@added, @down.lines.size, @across.lines.size)
-      table_of(@down, @across, @titles + [title], texts, row_names: labels)
+      Table(@down, @across, @titles + [title], texts, row_names: labels)
     }
   }
 }
@@ -219,6 +191,26 @@ pub type Table<F: Owned> {
   pub readonly figures: List<List<F?>>,
   titles: List<Text>,
   internal layout: Layout,
+}
+
+fn Table.new<F: Owned>(
+  down: Side,
+  across: Side,
+  titles: [Text],
+  take figures: List<List<F?>>,
+  row_names: [Text] = [],
+  column_names: [Text] = [],
+) -> Table<F> {
+  proved require down.axis.levels.size <= max_levels, across.axis.levels.size <= max_levels
+
+  Table {
+    rows: down.labels(row_names),
+    columns: across.labels(column_names),
+    figures,
+    // The lone "Total" takes a column too, and its corner has no title.
+    titles: if titles.is_empty() { [""] } else { titles },
+    layout: Layout(down.row_headings(row_names), across.column_headings(column_names)),
+  }
 }
 
 // Returns a <table> element. `format` gives the text of each figure, and isn't called for a cell

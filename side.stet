@@ -3,6 +3,7 @@
 
 import ./axis { Axis, Line }
 import ./headings { Headings }
+import ./layout { max_colspan, max_rowspan }
 import ./level { Level }
 import ./measure { per_measure }
 
@@ -29,7 +30,15 @@ pub fn Side.labels(self, names: [Text]) -> List<List<Text>> {
   per_measure(labels.size, names.size, (line, at) => labels[line] + [names[at]])
 }
 
-pub fn Side.headings(self, names: [Text], max_span: Size) -> Headings {
+pub fn Side.row_headings(self, names: [Text]) -> Headings { @headings(names, max_rowspan) }
+
+pub fn Side.column_headings(self, names: [Text]) -> Headings {
+  // With no columns, a second row of headings would have no cells, which HTML doesn't allow.
+  if @lines.is_empty() { return Headings([], 0, max_colspan) }
+  @headings(names, max_colspan)
+}
+
+fn Side.headings(self, names: [Text], max_span: Size) -> Headings {
   if names.is_empty() {
     return Headings(@lines.map(line => line.path), @axis.levels.size, max_span)
   }
