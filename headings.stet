@@ -32,8 +32,8 @@ pub type Headings {
   pub readonly paths: List<Path>,
   runs: List<List<Span>>,
 }
-  claim @depth == depth_of(@key_depth, @has_names)
-  claim @depth >= 1 and @max_span >= 1 and @runs.size == @key_depth
+  claim @depth == max(@key_depth + (if @has_names { 1 } else { 0 }), 1)
+  claim @max_span >= 1 and @runs.size == @key_depth
   claim are_grouped(@paths)
   claim every level, runs in @runs { are_runs(runs, @paths, level) }
   claim every level, runs in @runs { are_cut_to_fit(runs, @paths, level, @max_span) }
@@ -51,11 +51,8 @@ pub fn Headings.new(
   claim result.has_names == has_names
 
   runs = List.filled_by(key_depth, level => find_runs(paths, level, max_span))
-  Headings { depth: depth_of(key_depth, has_names), key_depth, has_names, max_span, paths, runs }
-}
-
-fn depth_of(key_depth: Size, has_names: Bool) -> Int {
-  if has_names { key_depth + 1 } else { max(key_depth, 1) }
+  depth = if has_names or key_depth == 0 { key_depth + 1 } else { key_depth }
+  Headings { depth, key_depth, has_names, max_span, paths, runs }
 }
 
 // Whether a line is a total that was asked for. The lone "Total" isn't one, since it has no other
