@@ -8,28 +8,30 @@ import ./side { Side }
 // Dropping a row's or a column's innermost key gives its parent. One with no keys is its own.
 pub type Base = row | column | all | parent_row | parent_column
 
-// The bases of a table's cells. One that several cells share is kept once, in `wholes`. `rows` and
-// `columns` have the position there for each of the table's own.
-pub type Bases<F: Owned> { wholes: List<List<F?>>, rows: List<Int>, columns: List<Int> }
-
-// `values` has each record's value.
-pub fn combine_bases<V: Copy, F: Owned, E>(
+// Returns `format` of each cell's figure and its base, or none where the cell has no records.
+// `values` has each record's value. A base is combined once, however many cells share it.
+pub fn compare_with_bases<V: Copy, F: Owned, E>(
   down: Side,
   across: Side,
-  base: Base,
   values: [V],
   combine: fn([V]) -> F fails E,
-) -> Bases<F> fails E {
+  base: Base,
+  format: fn(F, F) -> Text fails E,
+) -> List<List<Text?>> fails E {
+  figures = combine_cells(down.lines, across.lines, across.axis, values, combine)
   (row_reach, column_reach) = reaches_of(base)
   rows = widen(down.axis, down.lines, row_reach)
   columns = widen(across.axis, across.lines, column_reach)
   wholes = combine_cells(rows.lines, columns.lines, across.axis, values, combine)
-  Bases { wholes, rows: rows.positions, columns: columns.positions }
-}
-
-// Returns the base of a cell that has records.
-pub fn Bases.at(self, row: Size, column: Size) -> read F {
-  @wholes[@rows[row]][@columns[column]] else panic("a base has at least its cell's records")
+  List.filled_by(down.lines.size, row => {
+    List.filled_by(across.lines.size, column => {
+      figures[row][column].map(figure => {
+        whole = wholes[rows.positions[row]][columns.positions[column]]
+          else panic("a base has at least its cell's records")
+        format(figure, whole)
+      })
+    })
+  })
 }
 
 // How far a base reaches on one side of the table.

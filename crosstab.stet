@@ -16,7 +16,7 @@
 pub module
 
 import markup
-import ./base { combine_bases }
+import ./base { compare_with_bases }
 import ./contents { Contents }
 import ./figures { combine_cells }
 import ./ids { HeadingIds }
@@ -152,15 +152,7 @@ pub fn Measures.add_with_base<R, V: Copy, F: Owned, E>(
   base: Base,
   format: fn(F, F) -> Text fails E,
 ) fails E {
-  values = @records.map(value)
-  figures = combine_cells(@down.lines, @across.lines, @across.axis, values, combine)
-  bases = combine_bases(@down, @across, base, values, combine)
-  texts = List.filled_by(@down.lines.size, row => {
-    List.filled_by(@across.lines.size, column => {
-      figures[row][column].map(figure => format(figure, bases.at(row, column)))
-    })
-  })
-
+  texts = compare_with_bases(@down, @across, @records.map(value), combine, base, format)
   @added.push(Measure { name, texts })
 }
 
